@@ -150,3 +150,17 @@ fn set_frame(plan: Plan, edit stages: List<Stage>, id: PartId) {
   stages[arch.right] = :standing
   stages[id] = :framed(moves_to_key(plan.parts[id]))
 }
+
+// Returns what's left once a part has fallen, along with all that rested on it.
+pub fn Works.without(self, fallen: PartId) -> Works {
+  var stages = @stages
+  for id, part in @plan.parts {
+    invariant stages.size == @stages.size and stages.count(is_framed) <= @frames
+    invariant every below in 0..id { has_footing(@plan.parts[below], stages, stages[below]) }
+
+    if id == fallen or not has_footing(part, stages, stages[id]) { stages[id] = :unbuilt }
+  }
+
+  stones = @stones.filter(stone => can_hold_stone(@plan.parts, stages, stone.place))
+  Works { plan: @plan, frames: @frames, stages, stones }
+}
