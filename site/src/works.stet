@@ -153,7 +153,7 @@ fn set_frame(plan: Plan, edit stages: List<Stage>, id: PartId) {
 
 // Returns what's left once a part has fallen, along with all that rested on it.
 pub fn Works.without(self, fallen: PartId) -> Works {
-  var stages = @stages
+  var stages = copy @stages
   for id, part in @plan.parts {
     invariant stages.size == @stages.size and stages.count(is_framed) <= @frames
     invariant every below in 0..id { has_footing(@plan.parts[below], stages, stages[below]) }
