@@ -1,0 +1,78 @@
+// Where each thing goes in the picture. x is 0 at the first column, and y is 0 at the ground and
+// negative above it.
+import ./curve { Curve, Point }
+import ./plan { Part, Plan, Shape }
+import ./works { Place }
+
+const column_width = 120.0
+const deck_height = 12.0
+
+// An arch springs from this far beside the middle of its pier.
+pub const spring_inset = 20.0
+
+pub data Rect { x: F64, y: F64, width: F64, height: F64 }
+
+pub fn Rect.has(self, point: Point) -> Bool {
+  @x <= point.x <= @x + @width and @y <= point.y <= @y + @height
+}
+
+// The place of one part. `x` is its middle, `spring` is the top of its tier's piers, and `top` is
+// the floor of the next tier. A pier's `width` is its shaft's, and an arch's is from pier to pier.
+pub data Spot { x: F64, width: F64, floor: F64, spring: F64, top: F64, curve: Curve? }
+
+// The area in which a part can be pointed at.
+pub fn Spot.reach(self) -> Rect {
+  width = if @curve is none { 52.0 } else { @width - 52.0 }
+  Rect { x: @x - width / 2.0, y: @top, width, height: @floor - @top }
+}
+
+pub data Layout { spots: List<Spot>, yard: Rect, bounds: Rect }
+
+pub fn Layout.new(plan: Plan) -> Layout {
+  var spots = List<Spot>()
+  for part in plan.parts {
+    floor = part.base.map(base => spots[base].top) else 0.0
+    spots.push(spot_for(plan, part, floor))
+  }
+
+  right = spots.max_by(spot => spot.x)?.x else 0.0
+  top = min((spots.last()?.top else 0.0) - 56.0, -280.0)
+  Layout {
+    spots,
+    yard: Rect { x: right / 2.0 - 170.0, y: 48.0, width: 340.0, height: 66.0 },
+    bounds: Rect { x: -64.0, y: top, width: right + 128.0, height: 122.0 - top },
+  }
+}
+
+fn spot_for(plan: Plan, part: Part, floor: F64) -> Spot {
+  span = F64(part.span) * column_width
+  spring = floor - if part.tier == 0 { 96.0 } else { 86.0 }
+  Spot {
+    x: F64(part.column) * column_width + span / 2.0,
+    width: if part.is_pier() { 6.0 + 7.5 * F64(part.weight).sqrt() } else { span },
+    floor,
+    spring,
+    top: spring - tallest_arch(plan, part.tier) - deck_height,
+    curve: part.arch.map(arch => curve_for(arch.shape, part.span)),
+  }
+}
+
+fn curve_for(shape: Shape, span: u8) -> Curve {
+  Curve(shape, F64(span) * column_width / 2.0 - spring_inset)
+}
+
+fn tallest_arch(plan: Plan, tier: u8) -> F64 {
+  var tallest = 0.0
+  for part in plan.parts {
+    if part.tier == tier and part.arch is some(arch) {
+      curve = curve_for(arch.shape, part.span)
+      tallest = max(tallest, -curve.at(0.0, curve.thickness).y)
+    }
+  }
+
+  tallest.round()
+}
+
+pub fn Layout.reach(self, place: Place) -> Rect {
+  if place is :at(id) { @spots[id].reach() } else { @yard }
+}
