@@ -1,0 +1,21 @@
+.game {
+  min-height: 100dvh;
+  display: flex;
+  flex-direction: column;
+  background: linear-gradient(var(--sky), var(--horizon) 65%);
+}
+
+.top { display: flex; align-items: center; gap: 0.25rem; padding: 0.6rem 1.25rem 0 }
+h1 { margin: 0 auto 0 0; font-size: 1.15rem; font-style: italic; white-space: nowrap }
+
+main { flex: 1; display: flex; flex-direction: column }
+hgroup { max-width: 62rem; margin: 0 auto; padding: 0 1rem; text-align: center }
+h2 { margin: 0; font-size: 1.7rem }
+hgroup p { margin: 0.1rem 0 0; color: inherit; text-wrap: balance }
+
+@media (max-width: 44rem) {
+  .top { gap: 0; padding: 0.5rem 0.5rem 0.5rem 0.9rem }
+  h1 { font-size: 1rem }
+  h2 { font-size: 1.35rem }
+  hgroup p { font-size: 0.875rem }
+}

@@ -1,0 +1,15 @@
+.board { flex: 1 0 auto; display: grid; overflow-x: auto }
+
+/* The picture takes the room that's left, and doesn't ask for more by its own proportions. */
+svg {
+  contain: size;
+  width: 100%;
+  height: 100%;
+  font-size: 14px;
+  font-weight: 700;
+  text-anchor: middle;
+  -webkit-user-select: none;
+  user-select: none;
+  -webkit-tap-highlight-color: transparent;
+}
+svg :global(text) { dominant-baseline: central }

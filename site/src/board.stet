@@ -1,0 +1,26 @@
+// The picture of the bridge, in layers from back to front.
+import ./masonry { Ashlar, Masonry }
+import ./scenery { Scenery }
+import ./session
+
+// Below this scale the figures can't be read, so a narrow window scrolls instead.
+const least_scale = 0.62
+
+pub view Board() {
+  live bounds = session.layout.bounds
+
+  <div class="board">
+    <svg
+      viewBox="{@bounds.x} {@bounds.y} {@bounds.width} {@bounds.height}"
+      preserveAspectRatio="xMidYMax meet"
+      role="group"
+      aria-label="The bridge"
+      style.min-width="{@bounds.width * least_scale}px"
+      style.min-height="{@bounds.height * least_scale}px"
+    >
+      <defs><Ashlar/></defs>
+      <Scenery middle={@bounds.x + @bounds.width / 2.0}/>
+      <Masonry layout={session.layout} stages={session.works.stages}/>
+    </svg>
+  </div>
+}
