@@ -1,5 +1,6 @@
 import ./board { Board }
 import ./session
+import ./status { StatusBar }
 
 view Page() {
   <div class="game">
@@ -13,5 +14,6 @@ view Page() {
       </hgroup>
       <Board key={session.level_index}/>
     </main>
+    <StatusBar/>
   </div>
 }

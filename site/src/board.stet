@@ -2,6 +2,7 @@
 import ./masonry { Ashlar, Masonry }
 import ./scenery { Scenery }
 import ./session
+import ./targets { Pieces, Places }
 
 // Below this scale the figures can't be read, so a narrow window scrolls instead.
 const least_scale = 0.62
@@ -21,6 +22,8 @@ pub view Board() {
       <defs><Ashlar/></defs>
       <Scenery middle={@bounds.x + @bounds.width / 2.0}/>
       <Masonry layout={session.layout} stages={session.works.stages}/>
+      <Places/>
+      <Pieces/>
     </svg>
   </div>
 }

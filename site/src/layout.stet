@@ -2,7 +2,7 @@
 // negative above it.
 import ./curve { Curve, Point }
 import ./plan { Part, Plan, Shape }
-import ./works { Place }
+import ./works { Place, Stone }
 
 const column_width = 120.0
 const deck_height = 12.0
@@ -75,4 +75,22 @@ fn tallest_arch(plan: Plan, tier: u8) -> F64 {
 
 pub fn Layout.reach(self, place: Place) -> Rect {
   if place is :at(id) { @spots[id].reach() } else { @yard }
+}
+
+pub fn Layout.frame_pile(self, frames: Int) -> Rect {
+  Rect { x: @yard.x + 78.0, y: @yard.y + 4.0, width: 4.0 + 60.0 * F64(frames), height: 58.0 }
+}
+
+// A stone has its own place in the yard. On a pier, it sits on any later stones that are there too.
+pub fn Layout.stone(self, stones: [Stone], index: Size) -> Rect {
+  stone = stones[index]
+  (width, height) = (28.0 + 1.5 * F64(stone.weight), 27.0)
+  foot = if stone.place is :at(pier) {
+    beneath = stones[index + 1..].count(other => other.place == stone.place)
+    Point { x: @spots[pier].x, y: @spots[pier].spring - height * F64(beneath) }
+  } else {
+    Point { x: @yard.x + 242.0 + 52.0 * F64(index), y: @yard.y + 48.0 }
+  }
+
+  Rect { x: foot.x - width / 2.0, y: foot.y - height, width, height }
 }

@@ -1,0 +1,32 @@
+// Helpers that play the page as a person would.
+import test_tabs { BrowserTab, css }
+
+fn place_label(name: Str) -> Text {
+  if name == "yard" { "the yard" } else if name.size == 1 { "pier {name}" } else { "arch {name}" }
+}
+
+// Makes moves that are written as in notation.tests. It uses the keyboard, since the middle of a
+// pier or of the yard may be covered by a piece.
+pub fn make_moves(tab: BrowserTab, moves: Str) {
+  for word in moves.words() {
+    (from, some(to)) = word.cut('>') else {
+      tab.click("Wait")
+      continue
+    }
+
+    piece = if from == "yard" {
+      "spare frame"
+    } else if from.to_int() is none {
+      place_label(from)
+    } else {
+      "stone of {from}"
+    }
+
+    tab.press_in(piece, "enter")
+    tab.press_in(place_label(to), "enter")
+  }
+}
+
+pub fn news(tab: BrowserTab) -> Text { tab.texts(css(".news")).join("") }
+
+pub fn move_count(tab: BrowserTab) -> Text { tab.texts(css(".count strong")).join("") }

@@ -1,0 +1,32 @@
+footer {
+  position: sticky;
+  bottom: 0;
+  display: grid;
+  grid-template-columns: 6.2rem 1fr auto;
+  align-items: center;
+  gap: 0.4rem 1rem;
+  min-height: 5.5rem;
+  padding: 0.4rem 1.25rem;
+  background: var(--paper);
+}
+p { margin: 0; line-height: 1.3 }
+
+.count { display: grid; white-space: nowrap }
+.count strong { font: 700 1.45rem/1.1 var(--font-heading) }
+.news { font-weight: 600 }
+.buttons { display: flex; gap: 0.35rem; justify-content: end }
+
+/* The words have room kept for them, so that the picture doesn't jump as they change. */
+@media (max-width: 68rem) {
+  footer { grid-template-columns: auto 1fr; padding: 0.6rem 0.9rem }
+  .words { grid-area: 1 / 1 / 2 / 3; min-height: 3.8rem }
+}
+
+@media (max-width: 44rem) {
+  .words { min-height: 6rem; font-size: 0.9rem }
+  .count strong { font-size: 1.15rem }
+}
+
+@media (max-height: 40rem) {
+  footer { position: static }
+}
