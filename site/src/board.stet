@@ -1,5 +1,7 @@
 // The picture of the bridge, in layers from back to front.
+import ./arrows { Arrows }
 import ./masonry { Ashlar, Masonry }
+import ./preview
 import ./scenery { Scenery }
 import ./session
 import ./targets { Pieces, Places }
@@ -23,6 +25,7 @@ pub view Board() {
       <Scenery middle={@bounds.x + @bounds.width / 2.0}/>
       <Masonry layout={session.layout} stages={session.works.stages}/>
       <Places/>
+      <Arrows works={preview.works} forces={preview.forces} layout={session.layout}/>
       <Pieces/>
     </svg>
   </div>

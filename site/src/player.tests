@@ -30,3 +30,5 @@ pub fn make_moves(tab: BrowserTab, moves: Str) {
 pub fn news(tab: BrowserTab) -> Text { tab.texts(css(".news")).join("") }
 
 pub fn move_count(tab: BrowserTab) -> Text { tab.texts(css(".count strong")).join("") }
+
+pub fn detail(tab: BrowserTab) -> Text { tab.texts(css(".detail")).join("") }

@@ -14,6 +14,7 @@ p { margin: 0; line-height: 1.3 }
 .count { display: grid; white-space: nowrap }
 .count strong { font: 700 1.45rem/1.1 var(--font-heading) }
 .news { font-weight: 600 }
+.detail { font-size: 0.875em; color: var(--muted-foreground) }
 .buttons { display: flex; gap: 0.35rem; justify-content: end }
 
 /* The words have room kept for them, so that the picture doesn't jump as they change. */

@@ -1,6 +1,7 @@
 // The bar under the picture, which says how things stand and has the buttons.
 import icons { Icon }
 import ./hand
+import ./preview
 import ./session
 import ./words
 
@@ -12,6 +13,7 @@ pub view StatusBar() {
     </p>
     <div class="words">
       <p class="news" role="status"><News/></p>
+      <p class="detail" aria-live="polite"><Detail/></p>
     </div>
     <Buttons/>
   </footer>
@@ -28,6 +30,19 @@ view News() {
     {words.where_to_put(piece)}
   } else {
     {words.next_step(session.works)}
+  }
+}
+
+view Detail() {
+  if not session.is_building { return }
+
+  if words.warning(preview.works, preview.forces) is some(warning) {
+    <strong class="danger">{warning}</strong>
+  } else if hand.aim is some(:at(id)) {
+    if preview.foreseen is not none { "Afterward: " }
+    {words.explain(preview.works, preview.forces, id)}
+  } else {
+    "Each pier's tag shows its unbalanced thrust, out of the most that it can resist."
   }
 }
 

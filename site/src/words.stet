@@ -1,5 +1,8 @@
 // What the page says about a bridge.
-import ./works { Piece, Place, Works }
+import ./forces { Forces, first_to_give_way }
+import ./plan { PartId }
+import ./thrust { thrust }
+import ./works { Piece, Place, Works, moves_to_key }
 
 pub fn place_name(works: Works, place: Place) -> Text {
   if place is :at(id) { works.plan.parts[id].title() } else { "the yard" }
@@ -22,4 +25,47 @@ pub fn where_to_put(piece: Piece) -> Text {
     :frame(_) => "Move the frame to an empty bay or the yard. That frees its arch."
     :stone(_) => "Put the stone on a pier, or in the yard."
   }
+}
+
+// The sum behind a part's arrows.
+pub fn explain(works: Works, forces: Forces, id: PartId) -> Text {
+  (part, load) = (works.plan.parts[id], forces.loads[id])
+  arch = part.arch else return explain_pier(works, forces, id)
+  name = "The {arch.shape.name} arch {part.name}"
+  match works.stages[id] {
+    :unbuilt =>
+      "{name} will weigh {part.weight} and push {thrust(arch.shape, part.weight)} each way. "
+        + "Its keystone drops {delay(moves_to_key(part))}."
+    :framed(_) => "{name} rests its {load} on the frame. Once freed, it pushes {thrust(arch.shape, load)} each way."
+    :standing => "{name} carries {load} and pushes {thrust(arch.shape, load)} each way."
+      + passing_on(forces.pushes[id])
+  }
+}
+
+fn explain_pier(works: Works, forces: Forces, id: PartId) -> Text {
+  (pier, push) = (works.plan.parts[id], forces.pushes[id])
+  if works.stages[id] is :unbuilt {
+    return "Pier {pier.name} will weigh {pier.weight}. It rises with the first frame beside it."
+  }
+
+  balance = if push == 0 { "It's in balance." } else { "It's pushed {sideways(push)}." }
+  "Pier {pier.name} carries {forces.loads[id]}, so it resists {forces.resistance(id)}. {balance}"
+}
+
+fn sideways(push: Int) -> Text {
+  if push < 0 { "{-push} to the left" } else { "{push} to the right" }
+}
+
+fn passing_on(push: Int) -> Text {
+  if push == 0 { "" } else { " It also passes on {sideways(push)} from above." }
+}
+
+fn delay(moves: Int) -> Text {
+  if moves == 0 { "at once" } else { "after {moves.with_noun("more move", "more moves")}" }
+}
+
+pub fn warning(works: Works, forces: Forces) -> Text? {
+  pier = try first_to_give_way(works)
+  "Pier {works.plan.parts[pier].name} would give way, with a thrust of {forces.pushes[pier].abs()} "
+    + "where it resists {forces.resistance(pier)}."
 }

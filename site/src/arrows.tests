@@ -1,0 +1,61 @@
+import test_tabs { css, open_tab }
+import ./player { detail, make_moves }
+
+with test_tabs
+
+test "the arrows show a free arch on its piers, and a framed one on its frame" {
+  tab = open_tab("/")
+  expect tab.texts(css(".forecast")) == ["← 6 →", "← 6 →"]
+  make_moves(tab, "yard>AB AB>BC")
+  expect tab.texts(css(".gauge")) == ["A 6/9", "B 6/7", "C 0/6"]
+  expect tab.texts(css(".strain-near")) == ["B 6/7"]
+  expect tab.texts(css(".load.grounded")) == ["18", "14", "12", "12"]
+  expect tab.count(css("[data-part=BC] .held-back")) == 2 and tab.count(css(".held-back")) == 2
+}
+
+test "a gauge points the way that its pier is pushed" {
+  tab = open_tab("/")
+  make_moves(tab, "yard>AB AB>BC")
+  left = tab.attribute(css("[data-part=A] .gauge path"), "d") else ""
+  right = tab.attribute(css("[data-part=B] .gauge path"), "d") else ""
+  expect left.ends_with("l-11 -11Z") and not left.contains("l11 11")
+  expect right.ends_with("l0 -11Z") and right.contains("l11 11")
+}
+
+// G and H carry 10 and 12, so BC carries 34 and thrusts with 17. G's push of 6 goes through BC to
+// B.
+test "thrust from a pier on a crown is drawn all the way to the ground" {
+  tab = open_tab("/?bridge=on-the-crown")
+  make_moves(tab, "yard>AB yard>BC AB>yard BC>GH")
+  tab.click("arch GH")
+  expect tab.texts(css(".gauge")) == ["A 12/21", "B 11/20", "C 23/28", "G 6/5", "H 6/6"]
+  expect tab.texts(css("[data-part=BC] .thrust")) == ["23", "17"]
+  expect tab.texts(css(".load.grounded")) == ["42", "41", "57"]
+}
+
+test "holding a piece shows what would happen, until it's put back" {
+  tab = open_tab("/?bridge=thin-ankles")
+  make_moves(tab, "yard>AB")
+  tab.click("arch AB")
+  expect tab.texts(css(".strain-over")) == ["B 6/4"]
+  expect detail(tab) == "Pier B would give way, with a thrust of 6 where it resists 4."
+  tab.click("stone of 4")
+  tab.hover("pier B")
+  expect detail(tab) == "Afterward: Pier B carries 6, so it resists 3. It's in balance."
+  tab.click("stone of 4")
+  expect tab.texts(css(".gauge")) == ["A 0/6", "B 0/1", "C 0/4", "D 0/1"]
+}
+
+test "pointing at a part explains its figures" {
+  tab = open_tab("/?bridge=on-the-crown")
+  make_moves(tab, "yard>AB yard>BC AB>yard")
+  (target, sentence) = each(
+    ("pier A", "Pier A carries 42, so it resists 21. It's pushed 12 to the left."),
+    ("pier E", "Pier E will weigh 12. It rises with the first frame beside it."),
+    ("arch AB", "The round arch AB carries 24 and pushes 12 each way."),
+    ("arch BC", "The round arch BC rests its 24 on the frame. Once freed, it pushes 12 each way."),
+    ("arch DE", "The round arch DE will weigh 12 and push 6 each way. Its keystone drops at once."),
+  )
+  tab.hover(target)
+  expect detail(tab) == sentence
+}
