@@ -4,6 +4,7 @@
 
 :root {
   --font-heading: "Iowan Old Style", "Palatino Linotype", Palatino, Georgia, "Liberation Serif", serif;
+  --font-size: 1rem;
   --sky: light-dark(#bfdbe6, #161c36);
   --horizon: light-dark(#fbefd5, #6a5670);
   --paper: light-dark(#fbf5e8, #1d1916);

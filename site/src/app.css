@@ -10,8 +10,12 @@ h1 { margin: 0 auto 0 0; font-size: 1.15rem; font-style: italic; white-space: no
 
 main { flex: 1; display: flex; flex-direction: column }
 hgroup { max-width: 62rem; margin: 0 auto; padding: 0 1rem; text-align: center }
-h2 { margin: 0; font-size: 1.7rem }
+h2 { margin: 0; font: 700 1.9rem/1.2 var(--font-heading) }
 hgroup p { margin: 0.1rem 0 0; color: inherit; text-wrap: balance }
+
+@media (min-width: 70rem) {
+  hgroup { margin-top: -1.7rem; pointer-events: none }
+}
 
 @media (max-width: 44rem) {
   .top { gap: 0; padding: 0.5rem 0.5rem 0.5rem 0.9rem }

@@ -35,7 +35,7 @@ pub view Arrows(works: Works, forces: Forces, layout: Layout) {
 
 view Forecast(part: Part) {
   if part.arch is some(arch) {
-    <text class="forecast" y="-1">"← {thrust(arch.shape, part.weight)} →"</text>
+    <text class="forecast" y="17">"← {thrust(arch.shape, part.weight)} →"</text>
   } else {
     <text class="forecast" y="34">{part.name}</text>
     <text class="forecast weight" y="52">"↓{part.weight}"</text>

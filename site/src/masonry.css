@@ -28,7 +28,7 @@
 .weathered { fill: #d3b582 }
 .joints { fill: none; stroke: #bb9c69 }
 .deck { fill: #f0ddb6 }
-.shade { fill: #a58756 }
+.shade { stroke: #8d7048; stroke-width: 1.2 }
 
 @keyframes lay {
   from { opacity: 0 }

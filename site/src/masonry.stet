@@ -96,7 +96,7 @@ view Wall(spot: Spot, curve: Curve) {
   <g class="wall">
     <polygon fill="url(#ashlar)" points="{opening} {edge},0 {edge},{top} {-edge},{top} {-edge},0"/>
     <rect class="deck" x={-edge - 5.0} y={top} width={2.0 * edge + 10.0} height="7"/>
-    <rect class="shade" x={-edge} y={top + 7.0} width={2.0 * edge} height="2"/>
+    <path class="shade" d="M{-edge - 5.0} {top}H{edge + 5.0}m0 7H{-edge - 5.0}"/>
   </g>
 }
 

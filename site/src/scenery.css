@@ -7,4 +7,7 @@
 .house { fill: light-dark(#e9e4d3, #59607a) }
 .roof { fill: light-dark(#cfa08a, #4a4158) }
 .grass { fill: light-dark(#728f4e, #39523c) }
-.earth { fill: light-dark(#5b4636, #2a221e) }
+.earth { fill: light-dark(#7d6248, #332923) }
+.stratum { fill: #00000018 }
+.pebbles { stroke: #ffffff14; stroke-width: 6; stroke-linecap: round }
+.cloud { fill: light-dark(#ffffffaa, #ffffff12) }

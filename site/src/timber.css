@@ -9,7 +9,7 @@
 .brace { opacity: 0.75 }
 
 .rope { stroke: var(--sketch); stroke-width: 1.5 }
-.hoist circle { fill: #fffaf0; stroke-width: 2 }
+.hoist rect { fill: #fffaf0; stroke-width: 2 }
 .hoist text { fill: var(--ink); stroke: none }
 
 .prop { transform-box: fill-box; transform-origin: bottom }

@@ -20,12 +20,13 @@ pub view Frame(curve: Curve, legs: F64, is_struck: Bool = false) {
 
 pub view Hoist(curve: Curve, moves: Int) {
   foot = curve.at(0.24, curve.thickness)
-  peak = curve.at(0.0, curve.thickness).y - 54.0
+  crown = curve.at(0.0, 0.0).y
+  peak = crown - curve.thickness - 54.0
 
   <g class="hoist">
     <path class="rope" d="M0 {peak}v30"/>
     <path class="spoke" d="M{-foot.x} {foot.y}L0 {peak}L{foot.x} {foot.y}"/>
-    <circle cy={peak} r="11"/>
-    <text y={peak}>"{moves}"</text>
+    <rect x="-39" y={crown + 14.0} width="78" height="22" rx="11"/>
+    <text y={crown + 25.0}>"{moves} to go"</text>
   </g>
 }
