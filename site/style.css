@@ -15,6 +15,14 @@
   --drop: cubic-bezier(0.55, 0, 0.95, 0.6);
 }
 
+@keyframes crumble {
+  to { opacity: 0; transform: translateY(50px) }
+}
+
 @media (prefers-reduced-motion: reduce) {
-  svg * { animation: none !important; transition: none !important }
+  svg * {
+    animation-duration: 0s !important;
+    animation-delay: 0s !important;
+    transition: none !important;
+  }
 }

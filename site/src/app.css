@@ -14,7 +14,7 @@ h2 { margin: 0; font: 700 1.9rem/1.2 var(--font-heading) }
 hgroup p { margin: 0.1rem 0 0; color: inherit; text-wrap: balance }
 
 @media (min-width: 70rem) {
-  hgroup { margin-top: -1.7rem; pointer-events: none }
+  hgroup { margin-top: -1.9rem; pointer-events: none }
 }
 
 @media (max-width: 44rem) {

@@ -33,6 +33,8 @@ path { stroke-linejoin: round; transition: d 0.3s, fill 0.3s }
 .strain-over text { fill: white }
 .strain-over > * { animation: tremble 0.12s 8 alternate }
 
+.culprit > rect { fill: #b3121f22; stroke: light-dark(#b3121f, #ff8f8f); stroke-width: 2; stroke-dasharray: 5 4 }
+
 @keyframes stream {
   to { stroke-dashoffset: -12 }
 }

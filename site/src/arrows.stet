@@ -98,3 +98,12 @@ pub view Gauge(name: Str, push: Int, resistance: Int) {
     <text><tspan class="letter">"{name} "</tspan>{reading}</text>
   </g>
 }
+
+// After a collapse, this marks where the first pier to give way stood.
+pub view Culprit(name: Str, spot: Spot, push: Int, resistance: Int) {
+  <g class="culprit" transform="translate({spot.x} {spot.spring})" aria-hidden="true">
+    <rect x={-spot.width / 2.0} width={spot.width} height={spot.floor - spot.spring}/>
+    <text class="forecast" y="-14">"gave way first"</text>
+    <Gauge name={name} push={push} resistance={resistance}/>
+  </g>
+}

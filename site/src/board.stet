@@ -1,5 +1,5 @@
 // The picture of the bridge, in layers from back to front.
-import ./arrows { Arrows }
+import ./arrows { Arrows, Culprit }
 import ./masonry { Ashlar, Masonry }
 import ./preview
 import ./scenery { Scenery }
@@ -23,10 +23,28 @@ pub view Board() {
     >
       <defs><Ashlar/></defs>
       <Scenery middle={@bounds.x + @bounds.width / 2.0}/>
-      <Masonry layout={session.layout} stages={session.works.stages}/>
+      <Masonry
+        parts={session.works.plan.parts}
+        layout={session.layout}
+        stages={session.works.stages}
+        collapse={session.collapse}
+      />
       <Places/>
-      <Arrows works={preview.works} forces={preview.forces} layout={session.layout}/>
+      <ForceLayer/>
       <Pieces/>
     </svg>
   </div>
+}
+
+view ForceLayer() {
+  if session.outcome is :fallen(pier) {
+    <Culprit
+      name={session.works.plan.parts[pier].name}
+      spot={session.layout.spots[pier]}
+      push={preview.forces.pushes[pier]}
+      resistance={preview.forces.resistance(pier)}
+    />
+  } else {
+    <Arrows works={preview.works} forces={preview.forces} layout={session.layout}/>
+  }
 }

@@ -23,6 +23,8 @@ pub fn collapse_of(works: Works) -> Collapse? {
   Collapse { first, later, falls }
 }
 
+pub fn fall_of(collapse: Collapse?, id: PartId) -> Fall? { (try collapse).falls.get(id) }
+
 fn topple(works: Works, pier: PartId, wave: Int, edit falls: Map<PartId, Fall>) -> Works {
   fall = Fall { wave, is_leftward: forces_in(works).pushes[pier] < 0 }
   ruin = works.without(pier)

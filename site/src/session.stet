@@ -1,6 +1,7 @@
 // The bridge that's being played, and the moves made on it so far.
 import router
 import extra/undo
+import ./collapse { collapse_of }
 import ./game { Game }
 import ./layout { Layout }
 import ./levels { levels }
@@ -14,6 +15,7 @@ pub live level = levels[@level_index]
 pub live layout = Layout(@level.start().plan.value)
 pub live works = @game.works
 pub live outcome = @game.outcome()
+pub live collapse = collapse_of(@works)
 pub live is_building = @outcome is :building
 
 fn opening_level() -> Int {

@@ -20,8 +20,8 @@ pub view StatusBar() {
 }
 
 view News() {
-  if session.outcome is :fallen(pier) {
-    "Pier {session.works.plan.parts[pier].name} gave way first."
+  if session.collapse is some(collapse) {
+    <span class="danger">{words.blame(session.works, collapse)}</span>
   } else if session.outcome is :finished {
     "The bridge stands!"
   } else if hand.refusal is some(refusal) {
@@ -34,9 +34,9 @@ view News() {
 }
 
 view Detail() {
-  if not session.is_building { return }
-
-  if words.warning(preview.works, preview.forces) is some(warning) {
+  if session.collapse is some(collapse) {
+    {words.aftermath(session.works, collapse)}
+  } else if words.warning(preview.works, preview.forces) is some(warning) {
     <strong class="danger">{warning}</strong>
   } else if hand.aim is some(:at(id)) {
     if preview.foreseen is not none { "Afterward: " }

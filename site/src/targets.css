@@ -2,6 +2,7 @@
 .sign { font: italic 700 19px var(--font-heading); fill: light-dark(#54402c, #dcc9a8) }
 
 .stone { transition: translate 0.35s ease-out }
+.stone.falling { animation: crumble 0.55s var(--fall-delay) var(--drop) forwards }
 .stone rect { fill: #525d6b; stroke: #2c333c; stroke-width: 1.5 }
 .stone path { stroke: #8792a1; stroke-width: 2; stroke-linecap: round }
 .stone text { fill: white }

@@ -1,4 +1,6 @@
 // The things in the picture that can be pressed: piers, bays, the yard and the pieces.
+import ./blocks { fall_delay }
+import ./collapse { Fall, fall_of }
 import ./curve { Curve }
 import ./hand
 import ./layout { Rect }
@@ -48,13 +50,20 @@ pub view Pieces() {
   }
   for index, stone in session.works.stones key index {
     area = session.layout.stone(session.works.stones, index)
-    <StoneBlock area={area} weight={stone.weight}/>
+    fall = if stone.place is :at(pier) { fall_of(session.collapse, pier) } else { none }
+    <StoneBlock area={area} weight={stone.weight} fall={fall}/>
     <PieceTarget label="stone of {stone.weight}" area={area} piece={:stone(index)}/>
   }
 }
 
-view StoneBlock(area: Rect, weight: Int) {
-  <g class="stone" style.translate="{area.x}px {area.y}px" aria-hidden="true">
+view StoneBlock(area: Rect, weight: Int, fall: Fall? = none) {
+  <g
+    class="stone"
+    class.falling={fall is not none}
+    style.--fall-delay="{fall_delay(fall?.wave else 0)}s"
+    style.translate="{area.x}px {area.y}px"
+    aria-hidden="true"
+  >
     <rect width={area.width} height={area.height} rx="5"/>
     <path d="M5 4H{area.width - 5.0}"/>
     <text x={area.width / 2.0} y={area.height / 2.0 + 1.0}>"{weight}"</text>

@@ -1,5 +1,6 @@
 // What the page says about a bridge.
-import ./forces { Forces, first_to_give_way }
+import ./collapse { Collapse }
+import ./forces { Forces, first_to_give_way, forces_in }
 import ./plan { PartId }
 import ./thrust { thrust }
 import ./works { Piece, Place, Works, moves_to_key }
@@ -68,4 +69,19 @@ pub fn warning(works: Works, forces: Forces) -> Text? {
   pier = try first_to_give_way(works)
   "Pier {works.plan.parts[pier].name} would give way, with a thrust of {forces.pushes[pier].abs()} "
     + "where it resists {forces.resistance(pier)}."
+}
+
+pub fn blame(works: Works, collapse: Collapse) -> Text {
+  (forces, pier) = (forces_in(works), collapse.first)
+  "Pier {works.plan.parts[pier].name} gave way first. It was pushed {sideways(forces.pushes[pier])}, "
+    + "and its load of {forces.loads[pier]} resists only {forces.resistance(pier)}."
+}
+
+pub fn aftermath(works: Works, collapse: Collapse) -> Text {
+  if collapse.later.is_empty() {
+    return "More weight on it, or a push from the other side, would help."
+  }
+
+  names = collapse.later.map(pier => works.plan.parts[pier].title())
+  "That unbalanced {names.join(", and then ")}."
 }
