@@ -1,5 +1,6 @@
 // The picture of the bridge, in layers from back to front.
 import ./arrows { Arrows, Culprit }
+import ./festival { Bunting }
 import ./masonry { Ashlar, Masonry }
 import ./preview
 import ./scenery { Scenery }
@@ -29,6 +30,9 @@ pub view Board() {
         stages={session.works.stages}
         collapse={session.collapse}
       />
+      if session.outcome is :finished {
+        <Bunting parts={session.works.plan.parts} layout={session.layout}/>
+      }
       <Places/>
       <ForceLayer/>
       <Pieces/>

@@ -19,6 +19,13 @@ pub fn let_go() {
   @refusal = none
 }
 
+// What was held or pointed at means nothing on another bridge.
+pub fn go_to_level(index: Int) {
+  let_go()
+  @aim = none
+  session.open_level(index)
+}
+
 pub fn can_put(place: Place) -> Bool {
   @held is some(piece) and session.works.refusal(:carry(piece, place)) is none
 }

@@ -26,6 +26,13 @@ pub fn Spot.reach(self) -> Rect {
   Rect { x: @x - width / 2.0, y: @top, width, height: @floor - @top }
 }
 
+// The wall that an arch carries. It covers the tops of both piers.
+pub fn Spot.wall(self, curve: Curve) -> List<Point> {
+  (edge, top) = (@width / 2.0 + spring_inset, @top - @spring)
+  corners = [(edge, 0.0), (edge, top), (-edge, top), (-edge, 0.0)]
+  curve.trace(-1.0, 1.0, 1.0) + corners.map(((x, y)) => Point { x, y })
+}
+
 pub data Layout { spots: List<Spot>, yard: Rect, bounds: Rect }
 
 pub fn Layout.new(plan: Plan) -> Layout {

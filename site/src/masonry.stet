@@ -111,10 +111,9 @@ view Arch(spot: Spot, curve: Curve, stage: Stage, tumble: Tumble?) {
 view Wall(spot: Spot, curve: Curve) {
   edge = spot.width / 2.0 + spring_inset
   top = spot.top - spot.spring
-  opening = outline(curve.trace(-1.0, 1.0, 1.0))
 
   <g class="wall">
-    <polygon fill="url(#ashlar)" points="{opening} {edge},0 {edge},{top} {-edge},{top} {-edge},0"/>
+    <polygon fill="url(#ashlar)" points={outline(spot.wall(curve))}/>
     <rect class="deck" x={-edge - 5.0} y={top} width={2.0 * edge + 10.0} height="7"/>
     <path class="shade" d="M{-edge - 5.0} {top}H{edge + 5.0}m0 7H{-edge - 5.0}"/>
   </g>
@@ -129,7 +128,7 @@ view Core(spot: Spot) {
   />
 }
 
-// The pattern of the walls. It's drawn once, and every picture on the page can use it.
+// The pattern of the walls.
 pub view Ashlar() {
   <pattern id="ashlar" width="60" height="26" patternUnits="userSpaceOnUse">
     <rect class="face" width="60" height="26"/>

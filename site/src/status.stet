@@ -1,7 +1,10 @@
 // The bar under the picture, which says how things stand and has the buttons.
 import icons { Icon }
 import ./hand
+import ./levels { levels }
 import ./preview
+import ./rating { Rating }
+import ./scores { stars }
 import ./session
 import ./words
 
@@ -23,7 +26,7 @@ view News() {
   if session.collapse is some(collapse) {
     <span class="danger">{words.blame(session.works, collapse)}</span>
   } else if session.outcome is :finished {
-    "The bridge stands!"
+    "The bridge stands! " <Rating stars={stars(session.game.moves, session.level.par)}/>
   } else if hand.refusal is some(refusal) {
     <span class="danger">{refusal.message}</span>
   } else if hand.held is some(piece) {
@@ -36,6 +39,8 @@ view News() {
 view Detail() {
   if session.collapse is some(collapse) {
     {words.aftermath(session.works, collapse)}
+  } else if session.outcome is :finished {
+    {words.verdict(session.game.moves, session.level.par)}
   } else if words.warning(preview.works, preview.forces) is some(warning) {
     <strong class="danger">{warning}</strong>
   } else if hand.aim is some(:at(id)) {
@@ -57,5 +62,10 @@ view Buttons() {
     >
       <Icon name={icons.undo_2}/>"Undo"
     </button>
+    if session.outcome is :finished and session.level_index + 1 < levels.size {
+      <button class="primary" autofocus on.click={hand.go_to_level(session.level_index + 1)}>
+        "Next bridge"
+      </button>
+    }
   </div>
 }

@@ -97,7 +97,7 @@ view Target(label: Str, area: Rect, place: Place, piece: Piece?, is_open: Bool =
     aria-label={label}
     aria-pressed={if piece is not none { hand.held == piece }}
     on.click={on.press()}
-    on.keydown.enter={if not event.repeat { on.press() }}
+    on.keydown.enter.prevent={if not event.repeat { on.press() }}
     on.keydown.space.prevent={if not event.repeat { on.press() }}
     on.pointerenter={hand.point_at(place)}
     on.pointerleave={hand.leave(place)}

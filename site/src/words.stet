@@ -85,3 +85,8 @@ pub fn aftermath(works: Works, collapse: Collapse) -> Text {
   names = collapse.later.map(pier => works.plan.parts[pier].title())
   "That unbalanced {names.join(", and then ")}."
 }
+
+pub fn verdict(moves: Int, par: Int) -> Text {
+  if moves <= par { return "No mason could do it in fewer moves." }
+  "It can be done with {(moves - par).with_noun("move", "moves")} fewer."
+}

@@ -1,0 +1,20 @@
+// The fewest moves in which each bridge has been finished.
+import json { Json }
+
+pub data Scores { best: Map<Text, Int> = Map() }
+pub Scores is Json
+
+pub fn Scores.record(edit self, slug: Str, moves: Int) {
+  claim @best.get(slug) == min(moves, (old @best).get(slug) else moves)
+
+  // Playing again never costs anyone a score.
+  claim every bridge, before in old @best { @best.get(bridge) is some(now) and now <= before }
+
+  @best[slug] = min(moves, @best.get(slug) else moves)
+}
+
+pub fn stars(moves: Int, par: Int) -> Int {
+  if moves <= par { 3 } else if moves <= par + 2 { 2 } else { 1 }
+}
+
+expect [stars(6, 6), stars(7, 6), stars(8, 6), stars(9, 6)] == [3, 2, 2, 1]
