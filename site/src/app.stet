@@ -1,4 +1,7 @@
+import widgets/shortcuts
+import widgets/tooltips
 import ./board { Board }
+import ./commands { keyboard, perform }
 import ./hand
 import ./picker { Picker }
 import ./session
@@ -6,8 +9,12 @@ import ./status { StatusBar }
 
 view Page() {
   var is_choosing = false
+  var listener = shortcuts.Listener()
 
-  <div class="game">
+  <div
+    class="game"
+    on.keydown={if @listener.press(event, keyboard) is some(command) { perform(command) }}
+  >
     <header class="top">
       <h1>"Knock Out the Props"</h1>
       <button class="ghost" on.click={@is_choosing = true}>"Bridges"</button>
@@ -20,6 +27,7 @@ view Page() {
       <Board key={session.level_index}/>
     </main>
     <StatusBar/>
+    <tooltips.Tooltips/>
     if @is_choosing {
       <Picker
         on.choose={

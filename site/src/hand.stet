@@ -73,7 +73,7 @@ fn lift(piece: Piece) {
   if @refusal is none { @held = piece }
 }
 
-pub fn attempt(move: Move) {
+fn attempt(move: Move) {
   @refusal = session.works.refusal(move)
   if @refusal is not none { return }
   @held = none

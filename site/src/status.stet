@@ -1,6 +1,8 @@
 // The bar under the picture, which says how things stand and has the buttons.
 import icons { Icon }
+import ./commands { Command, is_available, perform }
 import ./hand
+import ./hints
 import ./levels { levels }
 import ./preview
 import ./rating { Rating }
@@ -29,6 +31,8 @@ view News() {
     "The bridge stands! " <Rating stars={stars(session.game.moves, session.level.par)}/>
   } else if hand.refusal is some(refusal) {
     <span class="danger">{refusal.message}</span>
+  } else if hints.hint is some(hint) {
+    {words.advise(session.works, hint)}
   } else if hand.held is some(piece) {
     {words.where_to_put(piece)}
   } else {
@@ -52,20 +56,35 @@ view Detail() {
 }
 
 view Buttons() {
+  live is_finished = session.outcome is :finished
+
   <div class="buttons">
-    <button
-      disabled={not session.history.can_undo()}
-      on.click={
-        hand.let_go()
-        session.take_back()
-      }
-    >
-      <Icon name={icons.undo_2}/>"Undo"
-    </button>
-    if session.outcome is :finished and session.level_index + 1 < levels.size {
+    if not @is_finished {
+      <CommandButton command={:wait}><Icon name={icons.hourglass}/>"Wait"</CommandButton>
+      <CommandButton command={:hint}><Icon name={icons.lightbulb}/>"Hint"</CommandButton>
+    }
+    <CommandButton command={:undo} is_urged={session.outcome is :fallen(_)}>
+      <Icon name={icons.undo_2}/>
+    </CommandButton>
+    <CommandButton command={:redo}><Icon name={icons.redo_2}/></CommandButton>
+    <CommandButton command={:start_over}><Icon name={icons.rotate_ccw}/></CommandButton>
+    if @is_finished and session.level_index + 1 < levels.size {
       <button class="primary" autofocus on.click={hand.go_to_level(session.level_index + 1)}>
         "Next bridge"
       </button>
     }
   </div>
+}
+
+view CommandButton(command: Command, is_urged: Bool = false, children: view()) {
+  <button
+    class.primary={is_urged}
+    aria-label={command.label}
+    data-tip={command.label}
+    data-tip-keys={command.keys.upper_ascii()}
+    disabled={not is_available(command)}
+    on.click={perform(command)}
+  >
+    children()
+  </button>
 }

@@ -11,6 +11,7 @@
 .target[aria-pressed] { cursor: grab; touch-action: none }
 .target[aria-pressed="true"] { fill: #ffc53d44; stroke: #f0a000; stroke-width: 3 }
 .target.open { fill: #ffffff2e; stroke: light-dark(#1d6f55, #8fe3c0); stroke-dasharray: 6 5 }
+.target.hinted { stroke: light-dark(#7433c9, #d0adff); stroke-width: 3.5; stroke-dasharray: none }
 .target:focus-visible { stroke: light-dark(#111, #fff); stroke-width: 3 }
 
 @media (hover: hover) {

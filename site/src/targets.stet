@@ -3,6 +3,7 @@ import ./blocks { fall_delay }
 import ./collapse { Fall, fall_of }
 import ./curve { Curve }
 import ./hand
+import ./hints
 import ./layout { Rect }
 import ./session
 import ./timber { Frame }
@@ -29,6 +30,7 @@ view PlaceTarget(place: Place) {
       if place is :at(id) and session.works.stages[id] is :framed(_) { :frame(place) } else { none }
     }
     is_open={hand.can_put(place)}
+    is_hinted={hints.says_to_put(place)}
     on.press={hand.press_place(place)}
   />
 }
@@ -81,12 +83,21 @@ view PieceTarget(label: Str, area: Rect, piece: Piece) {
 }
 
 // `piece` is what can be lifted here, and `is_open` says that the held piece could be put here.
-view Target(label: Str, area: Rect, place: Place, piece: Piece?, is_open: Bool = false, on.press) {
+view Target(
+  label: Str,
+  area: Rect,
+  place: Place,
+  piece: Piece?,
+  is_open: Bool = false,
+  is_hinted: Bool = false,
+  on.press,
+) {
   if not session.is_building { return }
 
   <rect
     class="target"
     class.open={is_open}
+    class.hinted={is_hinted or hints.says_to_lift(piece)}
     x={area.x}
     y={area.y}
     width={area.width}

@@ -1,9 +1,10 @@
 // What the page says about a bridge.
 import ./collapse { Collapse }
 import ./forces { Forces, first_to_give_way, forces_in }
+import ./hints { Hint }
 import ./plan { PartId }
 import ./thrust { thrust }
-import ./works { Piece, Place, Works, moves_to_key }
+import ./works { Move, Piece, Place, Works, moves_to_key }
 
 pub fn place_name(works: Works, place: Place) -> Text {
   if place is :at(id) { works.plan.parts[id].title() } else { "the yard" }
@@ -89,4 +90,24 @@ pub fn aftermath(works: Works, collapse: Collapse) -> Text {
 pub fn verdict(moves: Int, par: Int) -> Text {
   if moves <= par { return "No mason could do it in fewer moves." }
   "It can be done with {(moves - par).with_noun("move", "moves")} fewer."
+}
+
+pub fn advise(works: Works, hint: Hint) -> Text {
+  match hint {
+    :thinking => "The master mason is thinking…"
+    :hopeless => "This bridge can't be finished from here. Undo a move, and ask again."
+    :make(move, 1) => "{instruction(works, move)}. That finishes the bridge."
+    :make(move, moves_left) =>
+      "{instruction(works, move)}. You can finish in {moves_left} more moves."
+  }
+}
+
+fn instruction(works: Works, move: Move) -> Text {
+  match move {
+    :wait => "Wait for the keystone"
+    :carry(:frame(from), to) =>
+      "Move a frame from {place_name(works, from)} to {place_name(works, to)}"
+    :carry(:stone(index), to) =>
+      "Move the stone of {works.stones[index].weight} to {place_name(works, to)}"
+  }
 }

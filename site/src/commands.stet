@@ -1,0 +1,41 @@
+// Everything that a button or a key can ask for, apart from moving a piece.
+import widgets/shortcuts
+import ./hand
+import ./hints
+import ./session
+
+pub table Command | label: Str           | keys: Str {
+  wait            | "Wait"               | "w"
+  hint            | "Hint"               | "h"
+  undo            | "Undo"               | "z"
+  redo            | "Redo"               | "y"
+  start_over      | "Start over"         | "r"
+  put_back        | "Put the piece back" | "escape"
+}
+
+pub const keyboard: List<shortcuts.Command<Command>> =
+  Command.all.map(id => shortcuts.Command { id, label: id.label, keys: id.keys })
+
+pub fn is_available(command: Command) -> Bool {
+  match command {
+    :wait => session.is_building and session.works.refusal(:wait) is none
+    :hint => session.is_building
+    :undo => session.history.can_undo()
+    :redo => session.history.can_redo()
+    :start_over => session.game.moves > 0
+    :put_back => true
+  }
+}
+
+pub fn perform(command: Command) {
+  if not is_available(command) { return }
+  hand.let_go()
+  match command {
+    :wait => session.play(:wait)
+    :hint => hints.ask()
+    :undo => session.take_back()
+    :redo => session.replay()
+    :start_over => session.start_over()
+    :put_back => {}
+  }
+}

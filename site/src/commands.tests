@@ -1,0 +1,63 @@
+import test_tabs { css, open_tab, wait }
+import ./player { make_moves, move_count, news }
+
+with test_tabs
+
+test "waiting costs a move, and is only offered while a keystone hangs" {
+  tab = open_tab("/?bridge=long-reach")
+  expect tab.is_disabled("Wait")
+  tab.click("arch BC")
+  expect tab.texts(css(".hoist")) == ["2 to go"]
+  tab.click("Wait")
+  expect tab.texts(css(".hoist")) == ["1 to go"] and tab.count(css(".keystone.hanging")) == 1
+  tab.press("w")
+  tab.press("w")
+  expect tab.count(css(".keystone.hanging")) == 0 and move_count(tab) == "3 moves"
+}
+
+test "Undo and Redo step through the moves, and through starting over" {
+  tab = open_tab("/")
+  make_moves(tab, "yard>AB AB>BC")
+  tab.click("Start over")
+  expect move_count(tab) == "0 moves" and tab.count(css(".arch")) == 0
+  tab.press("z")
+  tab.press("z")
+  expect move_count(tab) == "1 move"
+  tab.click("Redo")
+  expect move_count(tab) == "2 moves" and tab.count(css(".arch")) == 2
+}
+
+test "a key that changes the bridge puts the held piece back, as Escape does" {
+  tab = open_tab("/")
+  tab.click("arch AB")
+  tab.click("arch AB")
+  expect tab.count(css(".target[aria-pressed=true]")) == 1
+  tab.press(each("escape", "z", "r"))
+  expect tab.count(css(".target[aria-pressed=true]")) == 0 and tab.count(css(".target.open")) == 0
+}
+
+test "a hint names and marks the next move, until the bridge changes" {
+  tab = open_tab("/?bridge=thin-ankles")
+  make_moves(tab, "yard>AB")
+  tab.click("Hint")
+  expect news(tab) == "Move the stone of 4 to pier B. You can finish in 5 more moves."
+  expect tab.count(css(".hinted")) == 2 and tab.count(css(".hinted[aria-label='pier B']")) == 1
+  make_moves(tab, "4>B")
+  expect tab.count(css(".hinted")) == 0
+}
+
+test "a hint says when there's no way on" {
+  tab = open_tab("/?bridge=three-shapes")
+  make_moves(tab, "yard>AB")
+  tab.click("Hint")
+  expect news(tab) == "This bridge can't be finished from here. Undo a move, and ask again."
+}
+
+test "a hint that's overtaken by a move is never shown" {
+  tab = open_tab("/?bridge=great-aqueduct")
+  tab.click("Hint")
+  expect news(tab) == "The master mason is thinking…"
+  tab.click("arch CD")
+  wait(5s)
+  expect news(tab) == "A keystone is on its way down. Make another move, or wait."
+}

@@ -1,0 +1,49 @@
+// Finds the next move of a shortest way to finish, from wherever the player has got to.
+import ./session
+import ./solver { Answer, Search }
+import ./works { Move, Piece, Place, Works }
+
+pub type Hint = thinking | make(move: Move, moves_left: Int) | hopeless
+
+data Question { works: Works, hint: Hint }
+
+// This many leads take a few milliseconds to follow.
+const effort_between_pauses = 60
+
+var asked: Question? = none
+
+// A hint only shows for the position that it was asked about.
+pub live hint: Hint? = if @asked is some(question) and question.works == session.works {
+  question.hint
+} else {
+  none
+}
+
+pub action ask() {
+  restart if running
+
+  works = copy session.works
+  @asked = Question { works, hint: :thinking }
+  var search = Search(works)
+  loop {
+    if search.advance(effort_between_pauses) is some(answer) {
+      @asked = Question { works, hint: hint_from(answer) }
+      return
+    }
+
+    await sleep(1ms)
+  }
+}
+
+fn hint_from(answer: Answer) -> Hint {
+  :solved(moves) = answer else return :hopeless
+  :make(moves.first() else panic("a hint was asked for a finished bridge"), moves.size)
+}
+
+pub fn says_to_lift(piece: Piece?) -> Bool {
+  @hint is some(:make(:carry(hinted, _), _)) and piece == hinted
+}
+
+pub fn says_to_put(place: Place) -> Bool {
+  @hint is some(:make(:carry(_, hinted), _)) and place == hinted
+}
