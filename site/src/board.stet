@@ -1,15 +1,18 @@
 // The picture of the bridge, in layers from back to front.
 import ./arrows { Arrows, Culprit }
+import ./dragging
 import ./festival { Bunting }
 import ./masonry { Ashlar, Masonry }
 import ./preview
 import ./scenery { Scenery }
 import ./session
-import ./targets { Pieces, Places }
+import ./targets { Carried, Pieces, Places }
 
 // Below this scale the figures can't be read, so a narrow window scrolls instead.
 const least_scale = 0.62
 
+// A finger scrolls the picture unless it began on a piece. `touch-action` can't say that, since
+// it's ignored on the shapes inside an <svg>.
 pub view Board() {
   live bounds = session.layout.bounds
 
@@ -21,6 +24,10 @@ pub view Board() {
       aria-label="The bridge"
       style.min-width="{@bounds.width * least_scale}px"
       style.min-height="{@bounds.height * least_scale}px"
+      on.pointermove={dragging.follow(event)}
+      on.pointerup={dragging.drop(event)}
+      on.touchmove={if dragging.has_grip { event.prevent_default() }}
+      on.pointercancel={dragging.cancel()}
     >
       <defs><Ashlar/></defs>
       <Scenery middle={@bounds.x + @bounds.width / 2.0}/>
@@ -36,6 +43,7 @@ pub view Board() {
       <Places/>
       <ForceLayer/>
       <Pieces/>
+      <Carried/>
     </svg>
   </div>
 }

@@ -8,7 +8,7 @@ pub var aim: Place? = none
 // Why the last press did nothing.
 pub var refusal: Refusal? = none
 
-pub fn point_at(place: Place) { @aim = place }
+pub fn point_at(place: Place?) { @aim = place }
 
 pub fn leave(place: Place) {
   if @aim == place { @aim = none }
@@ -68,7 +68,14 @@ fn put_down(piece: Piece, place: Place) {
   }
 }
 
-fn lift(piece: Piece) {
+// A dragged piece that can't go where it's dropped goes back to where it was.
+pub fn drop_on(place: Place?) {
+  piece = @held else return
+  let_go()
+  if place is some(to) and to != session.works.place_of(piece) { attempt(:carry(piece, to)) }
+}
+
+pub fn lift(piece: Piece) {
   @refusal = session.works.refusal_to_lift(piece)
   if @refusal is none { @held = piece }
 }

@@ -101,3 +101,17 @@ pub fn Layout.stone(self, stones: [Stone], index: Size) -> Rect {
 
   Rect { x: foot.x - width / 2.0, y: foot.y - height, width, height }
 }
+
+pub fn Layout.place_at(self, point: Point) -> Place? {
+  if @yard.has(point) { return :yard }
+  :at(try @spots.find_where(spot => spot.reach().has(point)))
+}
+
+// The picture is as large as will fit in its element, and sits in the middle of the bottom edge.
+pub fn Layout.from_screen(self, pixel: Point, width: F64, height: F64) -> Point {
+  scale = min(width / @bounds.width, height / @bounds.height)
+  Point {
+    x: @bounds.x + @bounds.width / 2.0 + (pixel.x - width / 2.0) / scale,
+    y: @bounds.y + @bounds.height + (pixel.y - height) / scale,
+  }
+}

@@ -7,8 +7,10 @@
 .stone path { stroke: #8792a1; stroke-width: 2; stroke-linecap: round }
 .stone text { fill: white }
 
+.carried { opacity: 0.9; pointer-events: none; filter: drop-shadow(0 4px 3px #0006) }
+
 .target { fill: transparent; stroke-width: 2; outline: none; cursor: pointer; transition: fill 0.15s }
-.target[aria-pressed] { cursor: grab; touch-action: none }
+.target[aria-pressed] { cursor: grab }
 .target[aria-pressed="true"] { fill: #ffc53d44; stroke: #f0a000; stroke-width: 3 }
 .target.open { fill: #ffffff2e; stroke: light-dark(#1d6f55, #8fe3c0); stroke-dasharray: 6 5 }
 .target.hinted { stroke: light-dark(#7433c9, #d0adff); stroke-width: 3.5; stroke-dasharray: none }

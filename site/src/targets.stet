@@ -2,6 +2,7 @@
 import ./blocks { fall_delay }
 import ./collapse { Fall, fall_of }
 import ./curve { Curve }
+import ./dragging
 import ./hand
 import ./hints
 import ./layout { Rect }
@@ -41,11 +42,8 @@ pub view Pieces() {
   if @spares > 0 {
     area = session.layout.frame_pile(@spares)
     for i in 0..@spares {
-      <g
-        class="spare"
-        transform="translate({area.x + 32.0 + 60.0 * F64(i)} {area.y + 29.0}) scale(0.6)"
-      >
-        <Frame curve={Curve(:round, 40.0)} legs={42.0}/>
+      <g class="spare" transform="translate({area.x + 32.0 + 60.0 * F64(i)} {area.y + 29.0})">
+        <SmallFrame/>
       </g>
     }
     <PieceTarget label="spare frame" area={area} piece={:frame(:yard)}/>
@@ -56,6 +54,27 @@ pub view Pieces() {
     <StoneBlock area={area} weight={stone.weight} fall={fall}/>
     <PieceTarget label="stone of {stone.weight}" area={area} piece={:stone(index)}/>
   }
+}
+
+// A copy of the piece that's being dragged, which follows the pointer.
+pub view Carried() {
+  if dragging.point is some(point) {
+    <g class="carried" transform="translate({point.x} {point.y})">
+      if hand.held is some(:stone(index)) {
+        area = session.layout.stone(session.works.stones, index)
+        <StoneBlock
+          area={Rect { ..area, x: -area.width / 2.0, y: -area.height }}
+          weight={session.works.stones[index].weight}
+        />
+      } else {
+        <SmallFrame/>
+      }
+    </g>
+  }
+}
+
+view SmallFrame() {
+  <g transform="scale(0.6)"><Frame curve={Curve(:round, 40.0)} legs={42.0}/></g>
 }
 
 view StoneBlock(area: Rect, weight: Int, fall: Fall? = none) {
@@ -83,6 +102,7 @@ view PieceTarget(label: Str, area: Rect, piece: Piece) {
 }
 
 // `piece` is what can be lifted here, and `is_open` says that the held piece could be put here.
+// The empty `on.pointermove` makes a drag keep the pointer, even outside the picture.
 view Target(
   label: Str,
   area: Rect,
@@ -107,7 +127,9 @@ view Target(
     tabindex="0"
     aria-label={label}
     aria-pressed={if piece is not none { hand.held == piece }}
-    on.click={on.press()}
+    on.click={if not dragging.swallow_click() { on.press() }}
+    on.pointerdown={dragging.begin(piece, event)}
+    on.pointermove={}
     on.keydown.enter.prevent={if not event.repeat { on.press() }}
     on.keydown.space.prevent={if not event.repeat { on.press() }}
     on.pointerenter={hand.point_at(place)}

@@ -1,0 +1,63 @@
+import test_tabs { BrowserTab, css, open_tab }
+import ./player { move_count, news }
+
+with test_tabs
+
+fn picture() -> Text { css(".board > svg") }
+
+// Drags the stone from the yard to a point in the picture, and keeps hold of it.
+fn drag_stone_to(x: F64, y: F64) -> BrowserTab {
+  tab = open_tab("/?bridge=thin-ankles")
+  tab.point_at(picture(), 252.0, 83.0)
+  tab.pointer_down()
+  tab.point_at(picture(), x, y)
+  tab
+}
+
+fn is_empty_handed(tab: BrowserTab) -> Bool {
+  tab.count(css(".carried")) == 0 and tab.count(css(".target[aria-pressed=true]")) == 0
+}
+
+test "a dragged stone is previewed, and lands on the pier under the pointer" {
+  set_time_limit(120s)
+  tab = drag_stone_to(120.0, -50.0)
+  expect tab.texts(css(".gauge"))[1] == "B 0/3" and move_count(tab) == "0 moves"
+  expect tab.count(css(".carried")) == 1
+  tab.pointer_up()
+  expect tab.texts(css(".gauge"))[1] == "B 0/3" and move_count(tab) == "1 move"
+  expect is_empty_handed(tab)
+
+  tab.drag("spare frame", "arch AB")
+  tab.drag("arch AB", "the yard")
+  expect tab.count(css(".arch.free")) == 1 and is_empty_handed(tab)
+  tab.click("arch BC")
+  expect move_count(tab) == "4 moves"
+}
+
+test "a stone that's dropped in a bay goes back, with a reason" {
+  set_time_limit(120s)
+  tab = drag_stone_to(60.0, -50.0)
+  tab.pointer_up()
+  expect news(tab).starts_with("A stone can only go on a pier")
+  expect move_count(tab) == "0 moves" and is_empty_handed(tab)
+}
+
+test "a drag comes to nothing if it ends in the sky, or after Escape" {
+  set_time_limit(120s)
+  tab = drag_stone_to(120.0, -50.0)
+  if each(true, false) { tab.press("escape") } else { tab.point_at(picture(), 120.0, -250.0) }
+  tab.pointer_up()
+  expect move_count(tab) == "0 moves" and is_empty_handed(tab)
+}
+
+test "a finger can carry a stone on a phone" {
+  set_time_limit(120s)
+  tab = open_tab("/?bridge=thin-ankles")
+  tab.resize(390, 800)
+  tab.finger_down(picture(), 252.0, 83.0)
+  tab.finger_move(picture(), 360.0, -50.0)
+  tab.finger_up()
+  expect tab.texts(css(".gauge"))[3] == "D 0/3" and move_count(tab) == "1 move"
+  tab.tap("arch AB")
+  expect move_count(tab) == "2 moves"
+}
