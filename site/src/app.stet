@@ -1,14 +1,22 @@
+import icons { Icon }
 import widgets/shortcuts
 import widgets/tooltips
 import ./board { Board }
 import ./commands { keyboard, perform }
 import ./hand
+import ./ledger { Ledger }
 import ./picker { Picker }
 import ./session
 import ./status { StatusBar }
 
+table Sheet | label: Str {
+  bridges   | "Bridges"
+  ledger    | "Ledger"
+}
+
+var open_sheet: Sheet? = none
+
 view Page() {
-  var is_choosing = false
   var listener = shortcuts.Listener()
 
   <div
@@ -17,7 +25,8 @@ view Page() {
   >
     <header class="top">
       <h1>"Knock Out the Props"</h1>
-      <button class="ghost" on.click={@is_choosing = true}>"Bridges"</button>
+      <SheetButton sheet={:bridges}><Icon name={icons.layout_grid}/></SheetButton>
+      <SheetButton sheet={:ledger}><Icon name={icons.scale}/></SheetButton>
     </header>
     <main>
       <hgroup>
@@ -28,14 +37,30 @@ view Page() {
     </main>
     <StatusBar/>
     <tooltips.Tooltips/>
-    if @is_choosing {
-      <Picker
-        on.choose={
-          hand.go_to_level(value)
-          @is_choosing = false
-        }
-        on.close={@is_choosing = false}
-      />
-    }
+    <OpenSheet/>
   </div>
+}
+
+view SheetButton(sheet: Sheet, children: view()) {
+  <button class="ghost" aria-label={sheet.label} on.click={@open_sheet = sheet}>
+    children()
+    <span class="wide-only">{sheet.label}</span>
+  </button>
+}
+
+fn close_sheet() { @open_sheet = none }
+
+view OpenSheet() {
+  sheet = @open_sheet else return
+
+  match sheet {
+    :bridges => <Picker
+      on.choose={
+        hand.go_to_level(value)
+        close_sheet()
+      }
+      on.close={close_sheet()}
+    />
+    :ledger => <Ledger works={session.works} on.close={close_sheet()}/>
+  }
 }

@@ -54,7 +54,7 @@ fn explain_pier(works: Works, forces: Forces, id: PartId) -> Text {
   "Pier {pier.name} carries {forces.loads[id]}, so it resists {forces.resistance(id)}. {balance}"
 }
 
-fn sideways(push: Int) -> Text {
+pub fn sideways(push: Int) -> Text {
   if push < 0 { "{-push} to the left" } else { "{push} to the right" }
 }
 
