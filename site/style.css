@@ -15,6 +15,9 @@
   --drop: cubic-bezier(0.55, 0, 0.95, 0.6);
 }
 
+.diagram { font-size: 14px; font-weight: 700; text-anchor: middle }
+.diagram text, .diagram tspan { dominant-baseline: central }
+
 @keyframes crumble {
   to { opacity: 0; transform: translateY(50px) }
 }

@@ -4,6 +4,7 @@ import widgets/tooltips
 import ./board { Board }
 import ./commands { keyboard, perform }
 import ./hand
+import ./help { Help }
 import ./ledger { Ledger }
 import ./picker { Picker }
 import ./session
@@ -12,6 +13,7 @@ import ./status { StatusBar }
 table Sheet | label: Str {
   bridges   | "Bridges"
   ledger    | "Ledger"
+  rules     | "Rules"
 }
 
 var open_sheet: Sheet? = none
@@ -27,6 +29,7 @@ view Page() {
       <h1>"Knock Out the Props"</h1>
       <SheetButton sheet={:bridges}><Icon name={icons.layout_grid}/></SheetButton>
       <SheetButton sheet={:ledger}><Icon name={icons.scale}/></SheetButton>
+      <SheetButton sheet={:rules}><Icon name={icons.book_open}/></SheetButton>
     </header>
     <main>
       <hgroup>
@@ -61,6 +64,7 @@ view OpenSheet() {
       }
       on.close={close_sheet()}
     />
+    :rules => <Help on.close={close_sheet()}/>
     :ledger => <Ledger works={session.works} on.close={close_sheet()}/>
   }
 }

@@ -33,3 +33,14 @@ test "a collapse that spreads lists the piers that followed" {
   expect detail(tab) == "That unbalanced pier C."
   expect tab.count(css(".falling .pier")) == 2
 }
+
+test "the rules show the tag that they explain, and keep keys from the game" {
+  set_time_limit(120s)
+  tab = open_tab("/?bridge=belfry")
+  tab.click("arch AB")
+  tab.click("Rules")
+  expect tab.texts(css("dialog .gauge"))[1] == "B 6/7"
+  tab.press("r")
+  tab.press("escape")
+  expect tab.count(css("dialog")) == 0 and move_count(tab) == "1 move"
+}

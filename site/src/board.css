@@ -5,11 +5,7 @@ svg {
   contain: size;
   width: 100%;
   height: 100%;
-  font-size: 14px;
-  font-weight: 700;
-  text-anchor: middle;
   -webkit-user-select: none;
   user-select: none;
   -webkit-tap-highlight-color: transparent;
 }
-svg :global(text) { dominant-baseline: central }

@@ -18,6 +18,7 @@ pub view Board() {
 
   <div class="board">
     <svg
+      class="diagram"
       viewBox="{@bounds.x} {@bounds.y} {@bounds.width} {@bounds.height}"
       preserveAspectRatio="xMidYMax meet"
       role="group"
