@@ -13,7 +13,7 @@ hgroup { max-width: 62rem; margin: 0 auto; padding: 0 1rem; text-align: center }
 h2 { margin: 0; font: 700 1.9rem/1.2 var(--font-heading) }
 hgroup p { margin: 0.1rem 0 0; color: inherit; text-wrap: balance }
 
-@media (min-width: 70rem) {
+@media (min-width: 76rem) {
   hgroup { margin-top: -1.9rem; pointer-events: none }
 }
 

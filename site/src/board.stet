@@ -2,6 +2,7 @@
 import ./arrows { Arrows, Culprit }
 import ./dragging
 import ./festival { Bunting }
+import ./mason { Mason }
 import ./masonry { Ashlar, Masonry }
 import ./preview
 import ./scenery { Scenery }
@@ -41,6 +42,7 @@ pub view Board() {
       if session.outcome is :finished {
         <Bunting parts={session.works.plan.parts} layout={session.layout}/>
       }
+      <Mason outcome={session.outcome}/>
       <Places/>
       <ForceLayer/>
       <Pieces/>

@@ -43,6 +43,18 @@ pub fn Curve.wedges(self) -> List<List<Point>> {
   })
 }
 
+// A flat arch meets its piers at a slant, so it has a block to sit against at each end.
+pub fn Curve.seats(self) -> List<List<Point>> {
+  if @center.y == 0.0 { return [] }
+  [@seat(-1.0), @seat(1.0)]
+}
+
+fn Curve.seat(self, side: F64) -> List<Point> {
+  heel = @at(side, @thickness)
+  back = side * (@half_width + 20.0)
+  [@at(side, 0.0), heel, Point { x: back, y: heel.y }, Point { x: back, y: 0.0 }]
+}
+
 // Writes points as SVG takes them.
 pub fn outline(points: [Point]) -> Text {
   points.map(point => "{point.x.to_fixed(1)},{point.y.to_fixed(1)}").join(" ")

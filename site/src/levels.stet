@@ -1,4 +1,4 @@
-// The bridges to build, from the easiest to the hardest.
+// The bridges to build, roughly from the easiest to the hardest.
 import ./drafting { Tier, draft, flat, pointed, round }
 import ./plan { Weight }
 import ./works { Works }
@@ -119,7 +119,7 @@ pub const levels: List<Level> = [
   Level {
     slug: "market-bridge",
     title: "The Market Bridge",
-    advice: "Some stones have to stay for good. Work out where, and send them there last.",
+    advice: "Some stones have to stay for good. Work out where, and what they can do on the way.",
     tiers: [
       Tier { piers: [36, 8, 36, 40], bays: [flat(2), flat(2), flat(2)] },
       Tier {

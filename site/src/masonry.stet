@@ -97,6 +97,7 @@ view Arch(spot: Spot, curve: Curve, stage: Stage, tumble: Tumble?) {
   <g class="arch" class.free={stage is :standing}>
     <Frame curve={curve} legs={spot.floor - spot.spring} is_struck={stage is :standing}/>
     if @moves_to_key > 0 { <Hoist curve={curve} moves={@moves_to_key}/> }
+    for i, points in curve.seats() key i { <Block points={points} order={0} tumble={tumble}/> }
     for i, points in @wedges key i {
       if i != @middle {
         <Block points={points} order={5 - 5 * (i - @middle).abs() / @middle} tumble={tumble}/>

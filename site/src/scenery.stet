@@ -6,7 +6,7 @@ const cypresses: List<(Int, F64)> = [
   (290, 0.6), (470, 0.9), (498, 1.25), (700, 1.0),
 ]
 
-const clouds: List<(Int, Int)> = [(-620, -430), (-270, -232), (250, -184), (560, -390)]
+const clouds: List<(Int, Int)> = [(-520, -244), (-230, -226), (250, -184), (600, -240)]
 
 pub view Scenery(middle: F64) {
   <g transform="translate({middle} 0)" aria-hidden="true">
