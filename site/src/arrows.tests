@@ -59,3 +59,12 @@ test "pointing at a part explains its figures" {
   tab.hover(target)
   expect detail(tab) == sentence
 }
+
+test "a pier's explanation names the push from the pier above it" {
+  tab = open_tab("/?bridge=upstairs")
+  make_moves(tab, "yard>AB AB>BC BC>FG 4>F FG>CD")
+  tab.focus("pier C")
+  expect detail(tab)
+    == "Pier C carries 26, so it resists 13. It's pushed 12 to the right. "
+      + "That counts 6 to the right from pier G."
+}
