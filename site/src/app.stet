@@ -8,6 +8,7 @@ import ./help { Help }
 import ./ledger { Ledger }
 import ./picker { Picker }
 import ./session
+import ./sound
 import ./status { StatusBar }
 
 table Sheet | label: Str {
@@ -30,6 +31,7 @@ view Page() {
       <SheetButton sheet={:bridges}><Icon name={icons.layout_grid}/></SheetButton>
       <SheetButton sheet={:ledger}><Icon name={icons.scale}/></SheetButton>
       <SheetButton sheet={:rules}><Icon name={icons.book_open}/></SheetButton>
+      <SoundButton/>
     </header>
     <main>
       <hgroup>
@@ -48,6 +50,14 @@ view SheetButton(sheet: Sheet, children: view()) {
   <button class="ghost" aria-label={sheet.label} on.click={@open_sheet = sheet}>
     children()
     <span class="wide-only">{sheet.label}</span>
+  </button>
+}
+
+view SoundButton() {
+  live label = if sound.is_on.value { "Turn sound off" } else { "Turn sound on" }
+
+  <button class="ghost" aria-label={@label} data-tip={@label} on.click={sound.toggle()}>
+    <Icon name={if sound.is_on.value { icons.volume_2 } else { icons.volume_x }}/>
   </button>
 }
 

@@ -44,3 +44,10 @@ test "the rules show the tag that they explain, and keep keys from the game" {
   tab.press("escape")
   expect tab.count(css("dialog")) == 0 and move_count(tab) == "1 move"
 }
+
+test "sound stays off after a reload" {
+  tab = open_tab("/")
+  tab.click("Turn sound off")
+  tab.reload()
+  expect tab.is_visible("Turn sound on")
+}

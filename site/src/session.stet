@@ -7,6 +7,7 @@ import ./game { Game }
 import ./layout { Layout }
 import ./levels { levels }
 import ./scores { Scores }
+import ./sound
 import ./works { Move }
 
 pub live saved = storage.slot("scores", Scores {})
@@ -41,6 +42,7 @@ pub fn open_level(index: Int) {
 // Does nothing if the move isn't allowed.
 pub fn play(move: Move) {
   next = @game.after(move) else return
+  sound.accompany(move, @works, next.works)
   @history.record(@game)
   @game = next
   if @outcome is :finished {
