@@ -2,7 +2,7 @@
 import ./loads { carry_down, load_from_above, load_on_ground }
 import ./plan { PartId, Plan }
 import ./thrust { push_from_above, spread_thrust }
-import ./works { Works }
+import ./works { Stone, Works }
 
 // For each part, the load that it carries and the unbalanced thrust on it.
 pub data Forces { loads: List<Int>, pushes: List<Int> }
@@ -13,6 +13,8 @@ pub fn forces_in(works: Works) -> Forces {
   claim load_on_ground(plan, works.stages, result.loads, 0) == masonry(works) + ballast(works)
   claim every id in 0..works.stages.size {
     result.loads[id] >= 0
+      and result.loads[id]
+        == weight_at(works, id) + load_from_above(plan, works.stages, result.loads, 0, id)
       and result.pushes[id]
         == push_from_above(plan, works.stages, result.loads, result.pushes, 0, id)
   }
@@ -24,8 +26,19 @@ pub fn forces_in(works: Works) -> Forces {
 
 // The weight of every pier and arch that has been built, whether or not it's still on a frame.
 spec fn masonry(works: Works) -> Int {
-  range_list(0, works.stages.size)
-    .sum(id => if works.stages[id] is :unbuilt { 0 } else { Int(works.plan.parts[id].weight) })
+  range_list(0, works.stages.size).sum(id => built_weight(works, id))
+}
+
+spec fn built_weight(works: Works, id: Int) -> Int {
+  if works.stages[id] is :unbuilt { 0 } else { Int(works.plan.parts[id].weight) }
+}
+
+spec fn ballast_on(stones: [Stone], id: Int) -> Int {
+  stones.sum(stone => if stone.place is :at(pier) and pier == id { Int(stone.weight) } else { 0 })
+}
+
+spec fn weight_at(works: Works, id: Int) -> Int {
+  built_weight(works, id) + ballast_on(works.stones, id)
 }
 
 // The weight of the stones that aren't in the yard.
@@ -36,6 +49,7 @@ spec fn ballast(works: Works) -> Int {
 // What each part weighs, together with any stones on it.
 pub fn own_weights(works: Works) -> List<Int> {
   claim result.size == works.stages.size and result.sum() == masonry(works) + ballast(works)
+  claim every id in 0..result.size { result[id] == weight_at(works, id) }
   claim every id in 0..result.size {
     result[id] >= 0 and if works.stages[id] is :unbuilt { result[id] == 0 }
   }
@@ -45,7 +59,11 @@ pub fn own_weights(works: Works) -> List<Int> {
     weights.push(if stage is :unbuilt { 0 } else { Int(works.plan.parts[id].weight) })
   }
 
-  for stone in works.stones {
+  for index, stone in works.stones {
+    invariant every id in 0..weights.size {
+      weights[id] == built_weight(works, id) + ballast_on(works.stones[..index], id)
+    }
+
     if stone.place is :at(pier) { weights[pier] += stone.weight }
   }
 

@@ -24,7 +24,9 @@ pub fn Game.outcome(self) -> Outcome {
 // Returns none if the move is refused, or the game is over.
 pub fn Game.after(self, move: Move) -> Game? {
   claim (result is not none) == (@outcome() is :building and @works.refusal(move) is none)
-  claim if result is some(next) { next.moves == @moves + 1 }
+  claim if result is some(next) {
+    next.moves == @moves + 1 and next.works == @works.after(move)
+  }
 
   if @outcome() is not :building { return none }
   Game { works: try @works.after(move), moves: @moves + 1 }

@@ -30,6 +30,7 @@ pub type Works {
   pub readonly stones: List<Stone>,
 }
   claim is_supported(@plan.value, @stages)
+  // No more frames are ever in use than the builders own.
   claim @stages.count(is_framed) <= @frames
   claim every stone in @stones { can_hold_stone(@plan.parts, @stages, stone.place) }
 
