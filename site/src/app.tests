@@ -51,3 +51,45 @@ test "sound stays off after a reload" {
   tab.reload()
   expect tab.is_visible("Turn sound on")
 }
+
+// The piers weigh 68, 46 and 44, each tier's arches weigh 72, and the stones weigh 16.
+test "the last bridge can be finished at par, and all of its weight is drawn into the ground" {
+  set_time_limit(120s)
+  tab = open_tab("/?bridge=great-aqueduct")
+  make_moves(tab, "yard>AB yard>BC AB>CD BC>EF 10>F EF>FG CD>GH FG>LM GH>IJ 6>J")
+  make_moves(tab, "10>E IJ>JK JK>yard 6>L LM>KL 10>H KL>NO 6>O NO>MN MN>yard")
+  expect detail(tab) == "No mason could do it in fewer moves." and not tab.is_visible("Next bridge")
+  loads = tab.texts(css(".load.grounded")).filter_map(figure => figure.to_int())
+  expect loads.size == 4 and loads.sum() == 68 + 46 + 44 + 3 * 72 + 16
+}
+
+test "a second stone stacks on the first, on top of their pier" {
+  tab = open_tab("/?bridge=long-reach")
+  make_moves(tab, "8>B")
+  tab.click("stone of 6")
+  tab.click("stone of 8")
+  expect tab.attribute("stone of 8", "x") == "340" and tab.attribute("stone of 8", "y") == "-123"
+  expect tab.attribute("stone of 6", "y") == "-150" and tab.texts(css(".gauge"))[1] == "B 0/25"
+}
+
+test "saved scores that can't be read don't stop the game" {
+  tab = open_tab("/")
+  tab.store(:local, "scores", "rubble")
+  tab.reload()
+  make_moves(tab, "yard>AB AB>BC BC>yard")
+  expect news(tab) == "The bridge stands!"
+}
+
+test "the page fits a phone, where only a wide bridge scrolls" {
+  set_time_limit(120s)
+  (slug, scrolls) = each(("mill-race", false), ("long-reach", true))
+  tab = open_tab("/?bridge={slug}")
+  tab.resize(360, 740)
+  expect not tab.overflows_horizontally(css("html"))
+  expect tab.overflows_horizontally(css(".board")) == scrolls
+}
+
+test "pressing things at random breaks nothing" {
+  set_time_limit(300s)
+  open_tab("/?bridge=upstairs").run_random_steps(60)
+}
