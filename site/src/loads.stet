@@ -73,6 +73,8 @@ pub fn carry_down(plan: Plan, stages: [Stage], weights: [Int]) -> List<Int> {
       loads[base] += load
     }
 
+    // This part's load went to the ground or to parts below it, so the sums over the parts that are
+    // done gain just its share.
     prove has_footing(plan.parts[id], stages, stages[id])
     prove range_list(id, loads.size) == [id] + range_list(id + 1, loads.size)
     spec grounded = if is_grounded(plan.parts[id], stages[id]) { load } else { 0 }

@@ -53,12 +53,10 @@ pub fn spread_thrust(plan: Plan, stages: [Stage], loads: [Int]) -> List<Int> {
 
   var pushes = List.filled(loads.size, 0)
   for id in reverse 0..loads.size {
-    invariant pushes.size == loads.size
     invariant every i in 0..loads.size {
       pushes[i] == push_from_above(plan, stages, loads, pushes, id, i)
     }
 
-    spec before = pushes
     push = pushes[id]
     if free_arch(plan.parts[id], stages[id]) is some(arch) {
       outward = thrust(arch.shape, loads[id])
@@ -69,20 +67,6 @@ pub fn spread_thrust(plan: Plan, stages: [Stage], loads: [Int]) -> List<Int> {
     }
 
     prove range_list(id, loads.size) == [id] + range_list(id + 1, loads.size)
-    prove every i in 0..loads.size {
-      pushes[i] == before[i] + push_share(plan.parts[id], stages[id], loads[id], push, i)
-    }
-
-    prove every i in 0..loads.size {
-      push_from_above(plan, stages, loads, before, id, i)
-        == push_from_above(plan, stages, loads, before, id + 1, i)
-          + push_share(plan.parts[id], stages[id], loads[id], push, i)
-    }
-
-    prove every i in 0..loads.size {
-      push_from_above(plan, stages, loads, pushes, id, i)
-        == push_from_above(plan, stages, loads, before, id, i)
-    }
   }
 
   pushes
