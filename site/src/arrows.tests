@@ -31,6 +31,12 @@ test "thrust from a pier on a crown is drawn all the way to the ground" {
   expect tab.texts(css(".gauge")) == ["A 12/21", "B 11/20", "C 23/28", "G 6/5", "H 6/6"]
   expect tab.texts(css("[data-part=BC] .thrust")) == ["23", "17"]
   expect tab.texts(css(".load.grounded")) == ["42", "41", "57"]
+  expect tab.texts(css("[data-part=BC] .thrust path[d^='M-118 17L-106'] + text")) == ["23"]
+  expect tab.texts(css("[data-part=BC] .thrust path[d^='M118 17L106'] + text")) == ["17"]
+
+  make_moves(tab, "6>G GH>yard")
+  tab.hover("arch BC")
+  expect detail(tab).ends_with("pushes 20 each way. It also passes on 6 to the left from above.")
 }
 
 test "holding a piece shows what would happen, until it's put back" {
@@ -67,4 +73,12 @@ test "a pier's explanation names the push from the pier above it" {
   expect detail(tab)
     == "Pier C carries 26, so it resists 13. It's pushed 12 to the right. "
       + "That counts 6 to the right from pier G."
+}
+
+test "each outline says what its arch will push or its pier will weigh" {
+  tab = open_tab("/?bridge=toll-house")
+  expect tab.texts(css(".forecast")).join(" ")
+    == "← 9 → ← 27 → ← 9 → E ↓12 F ↓12 G ↓8 H ↓14 ← 6 → ← 6 → ← 6 →"
+  tab.hover("arch BC")
+  expect detail(tab).ends_with("Its keystone drops after 2 more moves.")
 }
