@@ -18,7 +18,7 @@ It's written in Stet, whose pages are experimental. It has only been tried in Ch
 - Weights and thrusts are whole numbers, and all the weight reaches the ground through piers or frames. A framed arch bears on its frame. A free one gives half of its load to each pier, and any odd unit to the right one.
 - A free arch pushes each pier outward with ¼ of its load if it's pointed, ½ if it's round and ¾ if it's flat, rounded up.
 - A pier hands its load and its unbalanced thrust to whatever it stands on. If that's an arch, the thrust goes through it to the pier on that side.
-- A pier fails only when its unbalanced thrust is more than half of its load. Piers are judged when a piece has been put down, and not while it's being carried.
+- A pier's limit is half of its load, rounded down, and it fails only when its unbalanced thrust is more than that. Piers are judged when a piece has been put down, and not while it's being carried.
 - A collapse names the first pier that gave way. That's the one furthest beyond its limit, or the earlier letter in a tie. Whatever it held up falls, and the piers that are left are judged again.
 - Par is the fewest moves possible. It earns three stars, and up to two moves more earn two.
 

@@ -70,16 +70,25 @@ pub fn own_weights(works: Works) -> List<Int> {
   weights
 }
 
-// A pier resists a thrust of up to half its load.
-pub fn Forces.resistance(self, pier: PartId) -> Int { @loads[pier] / 2 }
+// A pier resists a thrust of up to half its load, rounded down.
+pub fn Forces.resistance(self, pier: PartId) -> Int {
+  claim if @loads[pier] >= 0 { 2 * result <= @loads[pier] < 2 * (result + 1) }
+
+  @loads[pier] / 2
+}
 
 // How far a pier's unbalanced thrust is beyond what it resists.
 pub fn Forces.excess(self, pier: PartId) -> Int { @pushes[pier].abs() - @resistance(pier) }
 
 spec fn is_overpowered(works: Works, forces: Forces, id: Int) -> Bool {
-  works.plan.parts[id].is_pier()
+  works.plan.parts[id].arch is none
     and works.stages[id] is :standing
     and 2 * forces.pushes[id].abs() > forces.loads[id]
+}
+
+// The claims rank piers by this, and not by `excess`, so that a slip there can't change them too.
+spec fn beyond_limit(forces: Forces, id: Int) -> Int {
+  max(forces.pushes[id], -forces.pushes[id]) - forces.loads[id].floor_div(2)
 }
 
 // Of the piers that can't hold, the one that's furthest beyond its limit goes first. In a tie it's
@@ -93,17 +102,20 @@ pub fn first_to_give_way(works: Works) -> PartId? {
       and is_overpowered(works, actual, first)
       and every id in 0..works.stages.size {
         if is_overpowered(works, actual, id) {
-          actual.excess(id) < actual.excess(first)
-            or (actual.excess(id) == actual.excess(first) and first <= id)
+          beyond_limit(actual, id) < beyond_limit(actual, first)
+            or (beyond_limit(actual, id) == beyond_limit(actual, first) and first <= id)
         }
       }
   }
+
+  // The pier that's blamed never has a tag that says it holds.
+  claim if result is some(first) { actual.pushes[first].abs() > actual.resistance(first) }
 
   forces = forces_in(works)
   var weakest: PartId? = none, worst = 0
   for id, stage in works.stages {
     invariant if weakest is some(pier) {
-      pier < id and is_overpowered(works, forces, pier) and worst == forces.excess(pier)
+      pier < id and is_overpowered(works, forces, pier) and worst == beyond_limit(forces, pier)
     } else {
       worst == 0
     }
@@ -111,7 +123,7 @@ pub fn first_to_give_way(works: Works) -> PartId? {
     invariant every i in 0..id {
       if is_overpowered(works, forces, i) {
         weakest is some(pier)
-          and (forces.excess(i) < worst or (forces.excess(i) == worst and pier <= i))
+          and (beyond_limit(forces, i) < worst or (beyond_limit(forces, i) == worst and pier <= i))
       }
     }
 

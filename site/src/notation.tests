@@ -1,11 +1,16 @@
 // A short way for tests to write moves. "yard>AB" carries a frame from the yard to bay AB, "4>C"
 // carries the stone that weighs 4 to pier C, and "wait" waits.
 import ./drafting { Tier, draft }
+import ./levels { levels }
 import ./plan { Weight }
 import ./works { Move, Place, Works }
 
 pub fn works_for(tiers: [Tier], frames: Size = 1, stones: [Weight] = []) -> Works {
   Works(draft(tiers) else panic("the plan was refused"), frames, stones)
+}
+
+pub fn bridge(slug: Str) -> Works {
+  (levels.first_where(level => level.slug == slug) else panic("no such bridge")).start()
 }
 
 fn read_place(works: Works, name: Str) -> Place {
