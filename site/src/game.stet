@@ -7,7 +7,11 @@ pub type Outcome = building | finished | fallen(first: PartId)
 
 pub type Game { pub readonly works: Works, pub readonly moves: Int = 0 }
 
-pub fn Game.new(take works: Works) -> Game { Game { works } }
+pub fn Game.new(take works: Works) -> Game {
+  claim result.moves == 0 and identical(result.works, works)
+
+  Game { works }
+}
 
 pub fn Game.outcome(self) -> Outcome {
   spec failure = first_to_give_way(@works)

@@ -1,5 +1,6 @@
 // A bridge that's being built, and the moves that change it.
 import ./plan { Part, PartId, Plan, Weight }
+import ./rules { frames_in_use, is_allowed, is_built_pier, stage_after, stone_after }
 import ./stage { Stage, has_footing, is_supported }
 
 // Frames go in bays and stones go on piers. Those that aren't in use are in the yard.
@@ -31,8 +32,10 @@ pub type Works {
 }
   claim is_supported(@plan.value, @stages)
   // No more frames are ever in use than the builders own.
-  claim @stages.count(is_framed) <= @frames
-  claim every stone in @stones { can_hold_stone(@plan.parts, @stages, stone.place) }
+  claim frames_in_use(@stages) <= @frames
+  claim every stone in @stones {
+    if stone.place is :at(id) { is_built_pier(@plan.parts, @stages, id) }
+  }
 
 fn is_framed(stage: Stage) -> Bool { stage is :framed(_) }
 
@@ -43,6 +46,15 @@ fn can_hold_stone(parts: [Part], stages: [Stage], place: Place) -> Bool {
 
 // At first only the lowest piers stand, and every piece is in the yard.
 pub fn Works.new(take plan: Plan, frames: Size, stones: [Weight]) -> Works {
+  claim identical(result.plan.value, plan) and result.frames == frames
+  claim every id, part in plan.parts {
+    result.stages[id] == if part.arch is none and part.base is none { :standing } else { :unbuilt }
+  }
+
+  claim result.stones.size == stones.size and every index, stone in result.stones {
+    stone.weight == stones[index] and stone.place is :yard
+  }
+
   stages = plan.parts.map(first_stage)
   Works {
     plan: Frozen.of(plan),
@@ -56,7 +68,11 @@ fn first_stage(part: Part) -> Stage {
   if part.is_pier() and part.base is none { :standing } else { :unbuilt }
 }
 
-pub fn Works.spare_frames(self) -> Int { @frames - @stages.count(is_framed) }
+pub fn Works.spare_frames(self) -> Int {
+  claim result == @frames - frames_in_use(@stages) and result >= 0
+
+  @frames - @stages.count(is_framed)
+}
 
 pub fn Works.is_finished(self) -> Bool { @stages.all(stage => stage is :standing) }
 
@@ -74,6 +90,8 @@ pub fn Works.refusal_to_lift(self, piece: Piece) -> Refusal? {
 
 // Says why a move can't be made. One that brings the bridge down is allowed.
 pub fn Works.refusal(self, move: Move) -> Refusal? {
+  claim (result is none) == is_allowed(self, move)
+
   :carry(piece, to) = move else {
     return if @stages.any(stage => stage is :framed(1..=255)) { none } else { :nothing_to_wait_for }
   }
@@ -103,7 +121,24 @@ fn Works.refusal_to_frame(self, from: Place, to: Place) -> Refusal? {
 
 // Returns the works as they'd be after a move, or none if it's refused.
 pub fn Works.after(self, move: Move) -> Works? {
-  claim (result is none) == (@refusal(move) is not none)
+  claim (result is not none) == is_allowed(self, move)
+  claim if result is some(next) {
+    every id in 0..@stages.size { next.stages[id] == stage_after(self, move, id) }
+  }
+
+  claim if result is some(next) {
+    next.stones.size == @stones.size
+      and every index in 0..@stones.size { next.stones[index] == stone_after(self, move, index) }
+  }
+
+  // No frame is lost or gained on the way.
+  claim if result is some(next) {
+    frames_in_use(next.stages)
+      == frames_in_use(@stages)
+        + (if move is :carry(:frame(:yard), _) { 1 } else { 0 })
+        - (if move is :carry(:frame(_), :yard) { 1 } else { 0 })
+  }
+
   claim if result is some(next) {
     next.frames == @frames and identical(next.plan, @plan) and every id in 0..@stages.size {
       is_fair_step(@plan.parts[id], @stages[id], next.stages[id])
@@ -130,7 +165,7 @@ pub fn Works.after(self, move: Move) -> Works? {
 // An arch stands only after it has been framed and its keystone has dropped, and then it stays.
 spec fn is_fair_step(part: Part, before: Stage, after: Stage) -> Bool {
   match before {
-    :unbuilt => part.is_pier() or after is not :standing
+    :unbuilt => part.arch is none or after is not :standing
     :framed(0) => after is :framed(0) | :standing
     :framed(moves) => after is :framed(fewer) and fewer == moves - 1
     :standing => after is :standing

@@ -34,6 +34,13 @@ test "each mistake is refused for its own reason" {
   expect refusal_after("yard>AB AB>yard", "4>AB") == :not_a_pier
 }
 
+test "a piece or a place that the bridge doesn't have is refused" {
+  expect start().refusal(:carry(:stone(1), :at(0))) == :no_such_piece
+  expect start().refusal(:carry(:frame(:at(8)), :yard)) == :no_such_piece
+  expect start().refusal(:carry(:stone(0), :at(8))) == :not_a_pier
+  expect start().refusal(:carry(:frame(:yard), :at(8))) == :not_an_empty_bay
+}
+
 test "a frame can go on top of the arch that it frees, and raises the piers there" {
   works = play(start(), "yard>AB AB>DE")
   expect works.stages[3..] == [:standing, :unbuilt, :standing, :standing, :framed(0)]
