@@ -34,6 +34,25 @@ test "a collapse that spreads lists the piers that followed" {
   expect tab.count(css(".falling .pier")) == 2
 }
 
+test "a long collapse lists every pier that followed, in order" {
+  set_time_limit(120s)
+  tab = open_tab("/?bridge=market-bridge")
+  make_moves(tab, "yard>AB yard>BC 6>B 10>B AB>yard BC>CD 10>C CD>FG 6>F FG>GH GH>HI")
+  expect news(tab).starts_with("Pier D gave way first.")
+  expect detail(tab) == "That unbalanced pier H, and then pier C, and then pier B."
+  expect tab.count(css(".pier")) == 8 and tab.count(css(".falling .pier")) == 7
+  expect tab.count(css(".falling .arch")) == 6 and tab.count(css(".stone.falling")) == 2
+}
+
+test "of two piers that are equally far beyond their limits, the earlier letter is named" {
+  set_time_limit(120s)
+  tab = open_tab("/?bridge=market-bridge")
+  make_moves(tab, "yard>AB yard>BC 6>B 10>B AB>CD BC>yard CD>GH GH>EF")
+  expect news(tab)
+    == "Pier A gave way first. It was pushed 29 to the left, and its load of 55 resists only 27."
+  expect tab.texts(css(".culprit .gauge")) == ["A 29/27"]
+}
+
 test "the rules show the tag that they explain, and keep keys from the game" {
   set_time_limit(120s)
   tab = open_tab("/?bridge=belfry")

@@ -1,5 +1,5 @@
 import ./drafting { Tier, round }
-import ./notation { play, works_for }
+import ./notation { bridge, play, works_for }
 
 fn falls_in(works: Works) -> Text {
   collapse = collapse_of(works) else return "nothing"
@@ -22,4 +22,17 @@ test "whatever stands on a fallen arch falls with it" {
   tiers = [Tier { piers: [20, 6], bays: [round(1)] }, Tier { piers: [6, 2], bays: [round(1)] }]
   works = play(works_for(tiers), "yard>AB AB>CD")
   expect falls_in(works) == "B:0 AB:0 D:0 CD:0"
+}
+
+// I stands on CD, H on C, G on BC and F on B. Only pier A is left.
+test "a collapse can go back and forth between the tiers" {
+  works = play(
+    bridge("market-bridge"),
+    "yard>AB yard>BC 6>B 10>B AB>yard BC>CD 10>C CD>FG 6>F FG>GH GH>HI",
+  )
+  collapse = collapse_of(works) else panic("it stood")
+  piers = [collapse.first] + collapse.later
+  expect piers.map(pier => copy works.plan.parts[pier].name) == ["D", "H", "C", "B"]
+  expect falls_in(works) == "D:0 CD:0 I:0 HI:0 H:1 GH:1 C:2 BC:2 G:2 FG:2 B:3 AB:3 F:3"
+  expect collapse.falls.all((_, fall) => not fall.is_leftward)
 }

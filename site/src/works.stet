@@ -1,7 +1,7 @@
 // A bridge that's being built, and the moves that change it.
 import ./plan { Part, PartId, Plan, Weight }
 import ./rules { frames_in_use, is_allowed, is_built_pier, stage_after, stone_after }
-import ./stage { Stage, has_footing, is_supported }
+import ./stage { Stage, has_footing, is_held_up, is_supported }
 
 // Frames go in bays and stones go on piers. Those that aren't in use are in the yard.
 pub type Place = yard | at(PartId)
@@ -189,6 +189,22 @@ fn set_frame(plan: Plan, edit stages: List<Stage>, id: PartId) {
 
 // Returns what's left once a part has fallen, along with all that rested on it.
 pub fn Works.without(self, fallen: PartId) -> Works {
+  claim identical(result.plan, @plan) and result.frames == @frames
+
+  // A part is gone if it's the one that fell or something that it needs is gone, and otherwise it's
+  // just as it was. Each part only needs earlier ones, so that settles them all.
+  claim every id, part in @plan.parts {
+    result.stages[id]
+      == if id != fallen and is_held_up(part, result.stages) { @stages[id] } else { :unbuilt }
+  }
+
+  // A stone falls with its pier, and not otherwise.
+  claim result.stones == @stones.filter(stone => if stone.place is :at(pier) {
+    result.stages[pier] is :standing
+  } else {
+    true
+  })
+
   var stages = copy @stages
   for id, part in @plan.parts {
     invariant stages.size == @stages.size and stages.count(is_framed) <= @frames
