@@ -36,3 +36,11 @@ test "a collapse can go back and forth between the tiers" {
   expect falls_in(works) == "D:0 CD:0 I:0 HI:0 H:1 GH:1 C:2 BC:2 G:2 FG:2 B:3 AB:3 F:3"
   expect collapse.falls.all((_, fall) => not fall.is_leftward)
 }
+
+test "each pier falls the way that it's pushed, and takes its arches with it" {
+  tier = Tier { piers: [2, 20, 20, 1], bays: [round(1), round(1), round(1)] }
+  works = play(works_for([tier]), "yard>AB AB>CD CD>yard")
+  expect falls_in(works) == "D:0 CD:0 A:1 AB:1"
+  collapse = collapse_of(works) else panic("it stood")
+  expect collapse.falls.values().map(fall => fall.is_leftward) == [false, false, true, true]
+}
