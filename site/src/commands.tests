@@ -46,6 +46,37 @@ test "a hint names and marks the next move, until the bridge changes" {
   expect tab.count(css(".hinted")) == 0
 }
 
+// Fetching the stone too early costs a move, so the bridge takes one more than its par of 7.
+test "following the hints after a wasted move finishes in as many moves as they promise" {
+  set_time_limit(120s)
+  tab = open_tab("/?bridge=slow-mortar")
+  make_moves(tab, "6>A")
+  for left in reverse 1..=7 {
+    tab.click("Hint")
+    wait(1s)
+    (advice, some(promise)) = news(tab).cut_text(". ") else panic("there was no hint")
+    expect promise
+      == if left == 1 {
+        "That finishes the bridge."
+      } else {
+        "You can finish in {left} more moves."
+      }
+
+    make_moves(tab, notation_for(advice))
+  }
+
+  expect news(tab) == "The bridge stands!" and move_count(tab) == "8 moves"
+}
+
+fn notation_for(advice: Str) -> Text {
+  match advice.words().list() {
+    ["Wait", "for", "the", "keystone"] => "wait"
+    ["Move", "a", "frame", "from", _, from, "to", _, to] => "{from}>{to}"
+    ["Move", "the", "stone", "of", weight, "to", _, to] => "{weight}>{to}"
+    else => panic("the hint names no move")
+  }
+}
+
 test "a hint says when there's no way on" {
   tab = open_tab("/?bridge=three-shapes")
   make_moves(tab, "yard>AB")

@@ -1,8 +1,8 @@
 import ./drafting { Tier, round }
-import ./levels { levels }
+import ./levels { Level, levels }
 import ./notation { works_for }
+import ./survey { Survey, made_up_level }
 
-// The pars were worked out by a separate breadth-first search, with its own copy of the rules.
 test "every level can be finished safely in its par, and in no fewer moves" {
   set_time_limit(120s)
   level = levels[each(0..12)]
@@ -23,4 +23,39 @@ test "a bridge that can't stand is hopeless" {
   var search = Search(works_for([Tier { piers: [2, 2], bays: [round(1)] }], stones: [4]))
   expect search.advance(1) is none
   expect search.advance(1000) == :hopeless
+}
+
+test "the model finds the same par for every level" {
+  level = levels[each(0..12)]
+  expect Survey(level).moves_left()[0] == level.par
+}
+
+// That's all the positions of the first six bridges. The others have up to 10,763, which would take
+// many minutes.
+test "the search agrees with the model from up to 200 positions of each bridge" {
+  set_time_limit(300s)
+  expect_shortest_finishes(levels[each(0..12)], most_positions: 200)
+}
+
+test "the search agrees with the model on a made-up bridge" (seed: u32) {
+  set_time_limit(120s)
+  expect_shortest_finishes(made_up_level(seed), most_positions: 20)
+}
+
+// The search has to find a finish just if there's one, and it has to be a shortest one that works.
+fn expect_shortest_finishes(level: Level, most_positions: Int) {
+  survey = Survey(level)
+  moves_left = survey.moves_left()
+  for index in 0..survey.sights.size by survey.sights.size.ceil_div(most_positions) {
+    var game = survey.sights[index].game, search = Search(game.works)
+    answer = search.advance(100_000) else panic("the search didn't end")
+    :solved(moves) = answer else {
+      expect moves_left[index] is none
+      continue
+    }
+
+    expect moves.size == moves_left[index]
+    for move in moves { game = game.after(move) else panic("a move was refused") }
+    expect game.outcome() is :finished
+  }
 }

@@ -45,6 +45,23 @@ pub fn Survey.new(level: Level) -> Survey {
   survey
 }
 
+// For each sight, the fewest moves that finish the bridge from there, or none if no moves do. It
+// works backward from the finished bridges, a move at a time, and shares nothing with solver.stet.
+pub fn Survey.moves_left(self) -> List<Int?> {
+  var moves_left = List<Int?>.filled(@sights.size, none), queue = Deque<(Int, Int)>()
+  for index, sight in @sights {
+    if sight.position.is_complete() { queue.push_back((index, 0)) }
+  }
+
+  while queue.pop_front() is some((index, moves)) {
+    if moves_left[index] is not none { continue }
+    moves_left[index] = moves
+    for earlier in @sights[index].came_from { queue.push_back((earlier, moves + 1)) }
+  }
+
+  moves_left
+}
+
 fn part_named(works: Works, name: Str) -> PartId {
   works.plan.parts.find_where(part => part.name == name) else panic("no such part")
 }
