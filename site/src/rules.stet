@@ -65,3 +65,18 @@ pub spec fn stone_after(works: Works, move: Move, index: Int) -> Stone {
     stone
   }
 }
+
+pub spec fn is_same_bridge(a: Works, b: Works) -> Bool {
+  identical(a.plan, b.plan) and a.frames == b.frames
+}
+
+// Whether a move is allowed, and turns `works` into `next`.
+pub spec fn leads_to(works: Works, move: Move, next: Works) -> Bool {
+  is_allowed(works, move)
+    and is_same_bridge(works, next)
+    and (every id in 0..works.stages.size { next.stages[id] == stage_after(works, move, id) })
+    and next.stones.size == works.stones.size
+    and every index in 0..works.stones.size {
+      next.stones[index] == stone_after(works, move, index)
+    }
+}
