@@ -6,6 +6,9 @@ pub Scores is Json
 
 pub fn Scores.record(edit self, slug: Str, moves: Int) {
   claim @best.get(slug) == min(moves, (old @best).get(slug) else moves)
+  claim every bridge: Text {
+    bridge == slug or @best.get(bridge) == (old @best).get(bridge)
+  }
 
   // Playing again never costs anyone a score.
   claim every bridge, before in old @best { @best.get(bridge) is some(now) and now <= before }
@@ -14,6 +17,10 @@ pub fn Scores.record(edit self, slug: Str, moves: Int) {
 }
 
 pub fn stars(moves: Int, par: Int) -> Int {
+  claim (result == 3) == (moves <= par)
+  claim (result == 2) == (1 <= moves - par <= 2)
+  claim 1 <= result <= 3
+
   if moves <= par { 3 } else if moves <= par + 2 { 2 } else { 1 }
 }
 
