@@ -31,3 +31,19 @@ test "a part can't stand on itself" {
   pier = Part { name: "A", tier: 0, column: 0, span: 0, weight: 2, base: 0, arch: none }
   expect Plan.checked([pier]) is none
 }
+
+// The parts are A, B, C, AB and BC, and then D on AB, E on B, and DE.
+test "an arch has to join two piers that stand on its own floor" {
+  upper = Tier { first_column: 1, piers: [2, 6], bays: [pointed(1)] }
+  var parts = (draft([two_wide, upper]) else panic("the plan was refused")).parts
+  expect Plan.checked(parts) is not none
+  match each(0..5) {
+    0 => parts[7].arch = Arch { shape: :round, left: 3, right: 6 }
+    1 => parts[7].arch = Arch { shape: :round, left: 6, right: 5 }
+    2 => parts[7].base = none
+    3 => parts[7].base = 1
+    else => parts[6].base = 2
+  }
+
+  expect Plan.checked(parts) is none
+}
