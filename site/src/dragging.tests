@@ -1,5 +1,5 @@
 import test_tabs { BrowserTab, css, open_tab }
-import ./player { move_count, news }
+import ./player { make_moves, move_count, news }
 
 with test_tabs
 
@@ -48,6 +48,19 @@ test "a drag comes to nothing if it ends in the sky, or after Escape" {
   if each(true, false) { tab.press("escape") } else { tab.point_at(picture(), 120.0, -250.0) }
   tab.pointer_up()
   expect move_count(tab) == "0 moves" and is_empty_handed(tab)
+}
+
+test "a piece that's gripped as Redo brings the bridge down can't be lifted" {
+  set_time_limit(120s)
+  tab = open_tab("/?bridge=thin-ankles")
+  make_moves(tab, "yard>AB AB>BC")
+  tab.click("Undo")
+  tab.point_at(picture(), 252.0, 83.0)
+  tab.pointer_down()
+  tab.press("y")
+  tab.point_at(picture(), 120.0, -50.0)
+  expect tab.texts(css(".culprit .gauge")) == ["B 6/4"]
+  expect is_empty_handed(tab)
 }
 
 test "a finger can carry a stone on a phone" {

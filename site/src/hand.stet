@@ -75,7 +75,9 @@ pub fn drop_on(place: Place?) {
   if place is some(to) and to != session.works.place_of(piece) { attempt(:carry(piece, to)) }
 }
 
+// A key can end the game between the press that grips a piece and the drag that lifts it.
 pub fn lift(piece: Piece) {
+  if not session.is_building { return }
   @refusal = session.works.refusal_to_lift(piece)
   if @refusal is none { @held = piece }
 }
