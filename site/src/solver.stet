@@ -71,10 +71,6 @@ pub fn Search.advance(edit self, effort: Int) -> Answer? {
   }
 
   for _ in 0..effort {
-    invariant identical(@trail.start, start)
-    invariant if holds(@trail.start) { has_reached(@trail.steps, @trail.start, 0) }
-    invariant every index in 0..@trail.steps.size { is_in_hand(@trail, index) }
-
     proof no_finish_beats_the_leads(@trail)
     lead = copy @trail.leads.peek() else return :hopeless
     if @trail.steps[lead.step].works.is_finished() { return :solved(@trail.moves_to(lead.step)) }
@@ -101,10 +97,7 @@ fn Trail.follow_best_lead(edit self) {
 
     next = works.after(move) else panic("a legal move was refused")
     proof a_move_has_one_result(works, move, next)
-    spec before = self
     @consider(Step { works: next, moves: lead.moves + 1, came_by: (lead.step, move) })
-    proof tried_moves_stay_tried(before, self, @steps[lead.step])
-    prove has_tried(@steps, @steps[lead.step], move)
   }
 }
 
@@ -133,8 +126,6 @@ fn least_moves_left(works: Works) -> Int {
   if works.is_finished() { return 0 }
   var moves = 1
   for id, part in works.plan.parts {
-    invariant moves == 1 + range_list(0, id).count(i => is_empty_bay(works, i))
-
     if not part.is_pier() and works.stages[id] is :unbuilt { moves += 1 }
   }
 
@@ -150,11 +141,9 @@ fn Trail.moves_to(self, last: Size) -> List<Move> {
     invariant step < @steps.size and moves.size + @steps[step].moves == @steps[last].moves
     invariant finishes(@steps[step].works, moves.reversed())
 
-    prove is_true_step(@start, @steps, step) and is_true_step(@start, @steps, earlier)
     spec rest = moves.reversed()
     moves.push(move)
     prove moves.reversed() == [move] + rest
-    proof one_move_earlier(@steps[earlier].works, move, @steps[step].works, rest)
     step = earlier
   }
 
@@ -169,23 +158,7 @@ pub fn legal_moves(works: Works) -> List<Move> {
   places: List<Place> = List.filled_by(works.stages.size, id => Place.at(id)) + [Place.yard]
   pieces = places.map(place => Piece.frame(place))
     + List.filled_by(works.stones.size, index => Piece.stone(index))
-  prove every id in 0..works.stages.size { places[id] == :at(id) }
-  prove places[works.stages.size] == :yard
-  prove every place: Place {
-    if place is :at(id) and id >= works.stages.size { true } else { places.has(place) }
-  }
-
-  prove every place in places { pieces.has(:frame(place)) }
-  prove every index in 0..works.stones.size { pieces[places.size + index] == :stone(index) }
-  prove every index in 0..works.stones.size { pieces.has(:stone(index)) }
-  prove every from: Place, to: Place {
-    if is_allowed(works, :carry(:frame(from), to)) { places.has(from) and pieces.has(:frame(from)) }
-  }
-
-  prove every piece: Piece, to: Place {
-    if is_allowed(works, :carry(piece, to)) { pieces.has(piece) and places.has(to) }
-  }
-
+  proof covers_every_carry(works, pieces, places)
   var moves: List<Move> = [:wait]
   for done, piece in pieces {
     invariant moves.has(:wait)

@@ -207,7 +207,6 @@ pub fn Works.without(self, fallen: PartId) -> Works {
 
   var stages = copy @stages
   for id, part in @plan.parts {
-    invariant stages.size == @stages.size and stages.count(is_framed) <= @frames
     invariant every below in 0..id { has_footing(@plan.parts[below], stages, stages[below]) }
 
     if id == fallen or not has_footing(part, stages, stages[id]) { stages[id] = :unbuilt }

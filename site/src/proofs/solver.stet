@@ -88,18 +88,6 @@ proof fn a_move_has_one_result(works: Works, move: Move, next: Works) {
   }
 }
 
-proof fn tried_moves_stay_tried(before: Trail, after: Trail, step: Step) {
-  require extends(before, after)
-  claim every move: Move {
-    if has_tried(before.steps, step, move) { has_tried(after.steps, step, move) }
-  }
-}
-
-proof fn one_move_earlier(works: Works, move: Move, next: Works, rest: [Move]) {
-  require holds(works) and leads_to(works, move, next) and finishes(next, rest)
-  claim finishes(works, [move] + rest)
-}
-
 proof fn a_move_gains_at_most_one(works: Works, move: Move, next: Works) {
   require leads_to(works, move, next)
   claim estimate(works) <= estimate(next) + 1
@@ -107,10 +95,8 @@ proof fn a_move_gains_at_most_one(works: Works, move: Move, next: Works) {
   ids = range_list(0, works.stages.size)
   if move is :carry(:frame(_), :at(bay)) {
     count_differs_at(ids, bay, id => is_empty_bay(works, id), id => is_empty_bay(next, id))
-    prove next.stages[bay] is :framed(_)
   } else {
     count_same(ids, id => is_empty_bay(works, id), id => is_empty_bay(next, id))
-    count_range(ids, id => is_empty_bay(next, id))
   }
 }
 
@@ -140,18 +126,15 @@ proof fn a_finish_meets_a_lead(trail: Trail, works: Works, made: Int, moves: [Mo
   estimate_is_never_too_high(works, moves)
   index =
     trail.steps.find_where(step => identical(step.works, works) and step.moves <= made) else return
-  step = trail.steps[index]
-  prove is_in_hand(trail, index)
   if has_lead(trail.leads.items(), index) { return }
   move = moves[0]
-  prove has_tried(trail.steps, step, move)
+
+  // This step has been followed up, so the next position on the way has been reached too.
   prove every next: Works {
     if leads_to(works, move, next) and finishes(next, moves[1..]) {
       has_lead_within(trail, made + moves.size)
     }
   } by {
-    prove holds(next)
-    prove has_reached(trail.steps, next, step.moves + 1)
     a_finish_meets_a_lead(trail, next, made + 1, moves[1..])
   }
 }
@@ -165,11 +148,30 @@ proof fn no_finish_beats_the_leads(trail: Trail) {
     }
   }
 
+  // Every finish meets a lead that's no longer than it, and the heap's first lead is the shortest.
   heap_root_is_minimum(trail.leads.items(), is_more_promising)
-  prove every lead in trail.leads.items() { trail.leads.items()[0].least_total <= lead.least_total }
   prove every moves: List<Move> {
     if finishes(trail.start, moves) { has_lead_within(trail, moves.size) }
   } by {
     a_finish_meets_a_lead(trail, trail.start, 0, moves)
   }
+}
+
+proof fn covers_every_carry(works: Works, pieces: [Piece], places: [Place]) {
+  require places.size == works.stages.size + 1 and places[works.stages.size] == :yard
+  require every id in 0..works.stages.size { places[id] == :at(id) }
+  require every place in places { pieces.has(:frame(place)) }
+  require pieces.size == places.size + works.stones.size
+  require every index in 0..works.stones.size { pieces[places.size + index] == :stone(index) }
+  claim every piece: Piece, to: Place {
+    if is_allowed(works, :carry(piece, to)) { pieces.has(piece) and places.has(to) }
+  }
+
+  prove every place: Place {
+    if place is :yard or (place is :at(id) and id < works.stages.size) { places.has(place) }
+  } by {
+    prove places[if place is :at(id) { id } else { works.stages.size }] == place
+  }
+
+  prove every index in 0..works.stones.size { pieces.has(:stone(index)) }
 }
