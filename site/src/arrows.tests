@@ -13,6 +13,14 @@ test "the arrows show a free arch on its piers, and a framed one on its frame" {
   expect tab.count(css("[data-part=BC] .held-back")) == 2 and tab.count(css(".held-back")) == 2
 }
 
+test "a pier at exactly its limit is shown as near it, and one just beyond it as over" {
+  tab = open_tab("/?bridge=on-the-crown")
+  make_moves(tab, "yard>AB yard>BC AB>yard BC>GH")
+  tab.click("arch GH")
+  expect tab.texts(css(".strain-over")) == ["G 6/5"]
+  expect tab.texts(css(".strain-near")) == ["C 23/28", "H 6/6"]
+}
+
 test "a gauge points the way that its pier is pushed" {
   tab = open_tab("/")
   make_moves(tab, "yard>AB AB>BC")
