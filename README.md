@@ -13,31 +13,37 @@ It's written in Stet, whose pages are experimental. It has only been tried in Ch
 
 ## The rules
 
-- A move carries one frame or one stone, or waits for a keystone. A keystone drops at once in a narrow bay, and after one or two more moves in a wider one. Until then its frame has to stay.
+- A move carries one frame or one stone, or waits for a keystone. A keystone drops at once in a bay that's one column wide, and takes one more move for each further column. Until then its frame has to stay. An arch weighs 12 for each column.
 - An upper frame stands on the free arch below it. An upper pier rises with the first frame beside it. Stones go on piers, and may stay there for good.
 - Weights and thrusts are whole numbers, and all the weight reaches the ground through piers or frames. A framed arch bears on its frame. A free one gives half of its load to each pier, and any odd unit to the right one.
 - A free arch pushes each pier outward with ¼ of its load if it's pointed, ½ if it's round and ¾ if it's flat, rounded up.
 - A pier hands its load and its unbalanced thrust to whatever it stands on. If that's an arch, the thrust goes through it to the pier on that side.
 - A pier's limit is half of its load, rounded down, and it fails only when its unbalanced thrust is more than that. Piers are judged when a piece has been put down, and not while it's being carried.
-- A collapse names the first pier that gave way. That's the one furthest beyond its limit, or the earlier letter in a tie. Whatever it held up falls, and the piers that are left are judged again.
+- A collapse names the first pier that gave way. That's the one furthest beyond its limit, or the earlier letter in a tie. The arches beside it fall, even one that's on a frame, and so does all that stood on what fell. Then the piers that are left are judged again.
 - Par is the fewest moves possible. It earns three stars, and up to two moves more earn two.
 
 ## What's proved
 
-These hold for any bridge and any position, in every call that returns. The files are in site/src.
+These hold for any plan of a bridge and any position, in every call that returns. The files are in site/src.
 
 - The load that reaches the ground through piers and frames equals the weight of all the masonry and the placed stones. Each part's load and unbalanced thrust are exactly what the rules above give (forces.stet, loads.stet, thrust.stet).
-- A game is lost exactly when a standing pier is pushed by more than half of its load, and a collapse's first pier is the one that the rule above picks (forces.stet, game.stet, collapse.stet).
-- A game is won exactly when every part stands free and no pier fails. Each move counts once, and none is taken after the end (game.stet).
-- Nothing stands on a part that isn't standing, stones are only on built piers or in the yard, and no more frames are in use than there are. An arch is only freed after its keystone has dropped (works.stet).
-- Recording a score never makes a best score worse (scores.stet).
+- A game is lost exactly when a standing pier is pushed by more than half of its load. A collapse's first pier is the one that's furthest beyond its limit, as rounded down, or in a tie the one that comes first in the plan (forces.stet, game.stet, collapse.stet).
+- A part falls exactly when it gave way or lost something that it stood on, and a stone falls exactly when its pier does. Each later pier is picked by the same rule from what's left, and each part is recorded as falling with the pier that brought it down. A collapse always ends, and only when every pier that's left holds (works.stet, collapse.stet).
+- A game starts with only its lowest piers built, and is won exactly when every part stands free and no pier fails. Each move counts once, and none is taken after the end (works.stet, game.stet).
+- A move is taken exactly when the rules allow it. The piece goes where it's sent, and the other stones keep their places and weights. A frame frees the arch that it leaves, and a pier rises only beside a new frame. A new keystone takes one move for each column of its span after the first, and the others come down by a step. Nothing else changes (rules.stet, works.stet).
+- Nothing stands on a part that isn't standing, stones are only on built piers or in the yard, and no frame is lost or gained. An arch is only freed after its keystone has dropped (stage.stet, works.stet).
+- When the hints' search gives a finish, its moves are allowed, no pier gives way during them, and no finish is shorter. When it says that there's none, there is none (solver.stet).
+- Recording a score keeps the better of the old and the new, and changes no other bridge's. The stars are as the rules above give (scores.stet).
 
 ## What's only tested
 
-- That a level's tiers become the right plan, which moves are allowed, and that a piece goes where it's sent.
-- That each bridge can be finished in its par, and that the hints' search finds nothing shorter. The pars came from a separate breadth-first search, which isn't in this project.
-- How a collapse spreads beyond its first pier.
-- All that the page shows and does: the arrows, tags, sentences, stars and ledger, clicks, keys and drags, Undo, and saving.
+model.tests is a second copy of the rules of moves and forces, which calls none of the game's code. The tests compare the two after every move from every position that a player can reach on the twelve bridges, and on small made-up ones.
+
+- That a level's tiers become the right plan, with the right weights, and with its piers lettered in the plan's order. The comparison with the model covers that.
+- That each bridge's par is the fewest moves. Both the hints' search and the model's own search have to find it.
+- That the hints' search comes to an answer. It's compared with the model's from every position of the first six bridges, and from up to 200 of each of the others.
+- Which reason is given for a refused move, and which way a part falls.
+- All that the page shows and does: the arrows, tags, sentences, stars and ledger, clicks, keys and drags, Undo, and saving. That includes putting the search's answer into words, and showing it only for the position that was asked about.
 
 The artwork was checked by eye, in still pictures. No test checks how the animations look or how the sounds sound.
 
