@@ -28,7 +28,7 @@ These hold for any plan of a bridge and any position, in every call that returns
 
 - The load that reaches the ground through piers and frames equals the weight of all the masonry and the placed stones. Each part's load and unbalanced thrust are exactly what the rules above give (forces.stet, loads.stet, thrust.stet).
 - A game is lost exactly when a standing pier is pushed by more than half of its load. A collapse's first pier is the one that's furthest beyond its limit, as rounded down, or in a tie the one that comes first in the plan (forces.stet, game.stet, collapse.stet).
-- A part falls exactly when it gave way or lost something that it stood on, and a stone falls exactly when its pier does. Each later pier is picked by the same rule from what's left, and each part is recorded as falling with the pier that brought it down. A collapse always ends, and only when every pier that's left holds (works.stet, collapse.stet).
+- A built part falls exactly when it gave way or lost its base or one of its piers, and a stone falls exactly when its pier does. Each later pier is picked by the same rule from what's left, and each part is recorded as falling with the pier that brought it down. A collapse always ends, and only when every pier that's left holds (works.stet, collapse.stet).
 - A game starts with only its lowest piers built, and is won exactly when every part stands free and no pier fails. Each move counts once, and none is taken after the end (works.stet, game.stet).
 - A move is taken exactly when the rules allow it. The piece goes where it's sent, and the other stones keep their places and weights. A frame frees the arch that it leaves, and a pier rises only beside a new frame. A new keystone takes one move for each column of its span after the first, and the others come down by a step. Nothing else changes (rules.stet, works.stet).
 - Nothing stands on a part that isn't standing, stones are only on built piers or in the yard, and no frame is lost or gained. An arch is only freed after its keystone has dropped (stage.stet, works.stet).

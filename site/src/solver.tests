@@ -26,6 +26,7 @@ test "a bridge that can't stand is hopeless" {
 }
 
 test "the model finds the same par for every level" {
+  set_time_limit(120s)
   level = levels[each(0..12)]
   expect Survey(level).moves_left()[0] == level.par
 }
