@@ -44,6 +44,15 @@ test "a long collapse lists every pier that followed, in order" {
   expect tab.count(css(".falling .arch")) == 6 and tab.count(css(".stone.falling")) == 2
 }
 
+// B and D are both pushed too hard by this move, and D doesn't need B's fall to bring it down.
+test "a pier that was already beyond its limit isn't blamed on the first one's fall" {
+  set_time_limit(120s)
+  tab = open_tab("/?bridge=great-aqueduct")
+  make_moves(tab, "yard>AB yard>CD AB>yard CD>EF")
+  expect news(tab).starts_with("Pier B gave way first.")
+  expect detail(tab) == "Next went pier D (already beyond its limit)."
+}
+
 test "of two piers that are equally far beyond their limits, the earlier letter is named" {
   set_time_limit(120s)
   tab = open_tab("/?bridge=market-bridge")
