@@ -34,12 +34,14 @@ test "a collapse that spreads lists the piers that followed" {
   expect tab.count(css(".falling .pier")) == 2
 }
 
+// H carries 8 against a thrust of 6 from GH, so it would have gone even if D had held.
 test "a long collapse lists every pier that followed, in order" {
   set_time_limit(120s)
   tab = open_tab("/?bridge=market-bridge")
   make_moves(tab, "yard>AB yard>BC 6>B 10>B AB>yard BC>CD 10>C CD>FG 6>F FG>GH GH>HI")
   expect news(tab).starts_with("Pier D gave way first.")
-  expect detail(tab) == "That unbalanced pier H, and then pier C, and then pier B."
+  expect detail(tab)
+    == "Next went pier H (already beyond its limit), and then pier C, and then pier B."
   expect tab.count(css(".pier")) == 8 and tab.count(css(".falling .pier")) == 7
   expect tab.count(css(".falling .arch")) == 6 and tab.count(css(".stone.falling")) == 2
 }

@@ -91,8 +91,20 @@ pub fn aftermath(works: Works, collapse: Collapse) -> Text {
     return "More weight on it, or a push from the other side, would help."
   }
 
-  names = collapse.later.map(pier => works.plan.parts[pier].title())
-  "That unbalanced {names.join(", and then ")}."
+  // One move can push several piers too hard, and then the first one's fall isn't all to blame.
+  forces = forces_in(works)
+  opening = if collapse.later.any(pier => forces.excess(pier) > 0) {
+    "Next went"
+  } else {
+    "That unbalanced"
+  }
+
+  names = collapse.later.map(pier => {
+    works.plan.parts[pier].title()
+      + if forces.excess(pier) > 0 { " (already beyond its limit)" } else { "" }
+  })
+
+  "{opening} {names.join(", and then ")}."
 }
 
 pub fn verdict(moves: Int, par: Int) -> Text {
