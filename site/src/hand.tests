@@ -37,3 +37,10 @@ test "reaching for a stone in the yard doesn't knock out the frame that's held" 
   for target in ["arch AB", "arch AB", "stone of 4"] { tab.click(target) }
   expect tab.attribute("stone of 4", "aria-pressed") == "true" and move_count(tab) == "1 move"
 }
+
+test "a frame that's held goes to the yard when the spare one there is pressed" {
+  tab = open_tab("/?bridge=on-the-crown")
+  make_moves(tab, "yard>AB wait")
+  for target in ["arch AB", "spare frame"] { tab.click(target) }
+  expect move_count(tab) == "3 moves" and tab.count(css(".spare")) == 2
+}
