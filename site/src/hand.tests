@@ -1,5 +1,6 @@
 import test_tabs { css, open_tab }
-import ./player { make_moves, move_count, news }
+import ./notation { bridge, play }
+import ./player { make_moves, move_count, news, open_quietly }
 
 with test_tabs
 
@@ -43,4 +44,28 @@ test "a frame that's held goes to the yard when the spare one there is pressed" 
   make_moves(tab, "yard>AB wait")
   for target in ["arch AB", "spare frame"] { tab.click(target) }
   expect move_count(tab) == "3 moves" and tab.count(css(".spare")) == 2
+}
+
+test "pressing a piece like the one that's held sends that to join it, whenever the rules allow" {
+  set_time_limit(120s)
+  moves = each("yard>AB", "yard>AB 2>A", "yard>AB 2>A 8>B", "yard>AB yard>CD 2>A 8>A")
+  works = play(bridge("toll-house"), moves)
+  frames: List<(Text, Piece)> = [
+    ("spare frame", :frame(:yard)), ("arch AB", :frame(:at(4))), ("arch CD", :frame(:at(6))),
+  ]
+  stones: List<(Text, Piece)> = [("stone of 2", :stone(0)), ("stone of 8", :stone(1))]
+  alike = each(frames, stones).filter(((_, piece)) => works.refusal_to_lift(piece) is none)
+  (first, piece) = alike[each(0..alike.size)]
+  (second, other) = alike[each(0..alike.size)]
+  can_join = works.refusal(:carry(piece, works.place_of(other))) is none
+
+  tab = open_quietly("toll-house")
+  make_moves(tab, moves)
+  before = move_count(tab)
+  tab.press_in(first, "enter")
+  tab.focus(second)
+  foreseen = tab.texts(css(".gauge"))
+  tab.press("enter")
+  expect (move_count(tab) != before) == can_join
+  if can_join { expect tab.texts(css(".gauge")) == foreseen }
 }

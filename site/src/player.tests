@@ -1,5 +1,13 @@
 // Helpers that play the page as a person would.
-import test_tabs { BrowserTab, css }
+import test_tabs { BrowserTab, css, open_blank_tab }
+
+// With the sound off a test can stay in the simulated browser, which is much quicker.
+pub fn open_quietly(slug: Str) -> BrowserTab {
+  tab = open_blank_tab()
+  tab.store(:local, "sound", "false")
+  tab.visit("/?bridge={slug}")
+  tab
+}
 
 fn place_label(name: Str) -> Text {
   if name == "yard" { "the yard" } else if name.size == 1 { "pier {name}" } else { "arch {name}" }
