@@ -30,13 +30,13 @@ pub fn can_put(place: Place) -> Bool {
   @held is some(piece) and session.works.refusal(:carry(piece, place)) is none
 }
 
-// A press on a stone while another is held sends that one to join it.
+// A press on a piece while another of its kind is held sends that one to join it.
 pub fn press_piece(piece: Piece) {
   if not session.is_building { return }
   place = session.works.place_of(piece)
   if @held == piece {
     let_go()
-  } else if piece is :stone(_) and @held is some(:stone(_)) and can_put(place) {
+  } else if (piece is :stone(_)) == (@held is some(:stone(_))) and can_put(place) {
     press_place(place)
   } else {
     lift(piece)
