@@ -69,3 +69,14 @@ test "pressing a piece like the one that's held sends that to join it, whenever 
   expect (move_count(tab) != before) == can_join
   if can_join { expect tab.texts(css(".gauge")) == foreseen }
 }
+
+test "holding Space down on the last move doesn't skip the stars" {
+  tab = open_tab("/")
+  make_moves(tab, "yard>AB AB>BC")
+  tab.press_in("arch BC", "space")
+  tab.focus("the yard")
+  tab.key_down("space")
+  tab.key_repeat("space")
+  tab.key_up("space")
+  expect news(tab) == "The bridge stands!"
+}
