@@ -80,3 +80,29 @@ test "holding Space down on the last move doesn't skip the stars" {
   tab.key_up("space")
   expect news(tab) == "The bridge stands!"
 }
+
+test "a key that's held down presses once, wherever the focus goes" {
+  set_time_limit(120s)
+  key = each("enter", "space")
+  (targets, moves, ending) = each(
+    ("arch AB,arch AB,arch BC", "2 moves", "Pier B gave way first."),
+    (
+      "arch AB,stone of 4,pier B,arch AB,arch BC,arch BC,arch CD,stone of 4,pier D,arch CD,the yard",
+      "6 moves",
+      "The bridge stands!",
+    ),
+  )
+  tab = open_quietly("thin-ankles")
+  for target in targets.split(',') {
+    tab.focus(target)
+    tab.key_down(key)
+    tab.key_repeat(key)
+    tab.key_up(key)
+  }
+
+  expect move_count(tab) == moves and news(tab).starts_with(ending)
+  if ending == "The bridge stands!" {
+    tab.press(key)
+    expect tab.texts(css("h2")) == ["3. Three Shapes"]
+  }
+}
