@@ -68,12 +68,20 @@ view Buttons() {
     </CommandButton>
     <CommandButton command={:redo}><Icon name={icons.redo_2}/></CommandButton>
     <CommandButton command={:start_over}><Icon name={icons.rotate_ccw}/></CommandButton>
-    if @is_finished and session.level_index + 1 < levels.size {
-      <button class="primary" autofocus on.click={hand.go_to_level(session.level_index + 1)}>
-        "Next bridge"
-      </button>
-    }
+    if @is_finished and session.level_index + 1 < levels.size { <NextButton/> }
   </div>
+}
+
+// This takes the focus while the key that made the last move may still be down.
+view NextButton() {
+  <button
+    class="primary"
+    autofocus
+    on.click={hand.go_to_level(session.level_index + 1)}
+    on.keydown={if event.repeat and event.key is " " | "Enter" { event.prevent_default() }}
+  >
+    "Next bridge"
+  </button>
 }
 
 view CommandButton(command: Command, is_urged: Bool = false, children: view()) {
