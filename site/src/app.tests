@@ -119,6 +119,15 @@ test "the page fits a phone, where only a wide bridge scrolls" {
   expect tab.overflows_horizontally(css(".board")) == scrolls
 }
 
+test "the yard comes out from behind the status bar when Tab reaches it" {
+  set_time_limit(120s)
+  tab = open_tab("/?bridge=great-aqueduct")
+  tab.resize(800, 650)
+  tab.press_in("arch NO", "tab")
+  expect tab.is_focused("the yard")
+  expect not tab.bounding_box("the yard").overlaps(tab.bounding_box(css("footer")))
+}
+
 test "pressing things at random breaks nothing" {
   set_time_limit(300s)
   open_tab("/?bridge=upstairs").run_random_steps(60)
