@@ -128,6 +128,20 @@ test "the yard comes out from behind the status bar when Tab reaches it" {
   expect not tab.bounding_box("the yard").overlaps(tab.bounding_box(css("footer")))
 }
 
+// The bar has a different height at each of these widths, and scrolls away in the shortest window.
+test "Tab shows every place and piece of the tallest bridge, in a window of any size" {
+  set_time_limit(120s)
+  (width, height) = each((1280, 641), (800, 641), (360, 641), (740, 360))
+  tab = open_tab("/?bridge=great-aqueduct")
+  tab.resize(width, height)
+  tab.focus("Turn sound off")
+  for _ in 0..tab.count(css(".target")) {
+    tab.press("tab")
+    (box, bar) = (tab.bounding_box(css(".target:focus")), tab.bounding_box(css("footer")))
+    expect 0.0 <= box.y + box.height / 2.0 <= min(bar.y, F64(height))
+  }
+}
+
 test "pressing things at random breaks nothing" {
   set_time_limit(300s)
   open_tab("/?bridge=upstairs").run_random_steps(60)
