@@ -10,6 +10,8 @@
 .carried { opacity: 0.9; pointer-events: none; filter: drop-shadow(0 4px 3px #0006) }
 
 .target { fill: transparent; stroke-width: 2; outline: none; cursor: pointer; transition: fill 0.15s }
+/* The status bar lies over the bottom of the window, and would hide what Tab has reached. */
+.target { scroll-margin-bottom: 12rem }
 .target[aria-pressed] { cursor: grab }
 .target[aria-pressed="true"] { fill: #ffc53d44; stroke: #f0a000; stroke-width: 3 }
 .target.open { fill: #ffffff2e; stroke: light-dark(#1d6f55, #8fe3c0); stroke-dasharray: 6 5 }
