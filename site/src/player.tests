@@ -1,5 +1,7 @@
 // Helpers that play the page as a person would.
 import test_tabs { BrowserTab, css, open_blank_tab }
+import ./words { place_name }
+import ./works { Move, Works }
 
 // With the sound off a test can stay in the simulated browser, which is much quicker.
 pub fn open_quietly(slug: Str) -> BrowserTab {
@@ -33,6 +35,18 @@ pub fn make_moves(tab: BrowserTab, moves: Str) {
     tab.press_in(piece, "enter")
     tab.press_in(place_label(to), "enter")
   }
+}
+
+pub fn carry_out(tab: BrowserTab, works: Works, move: Move) {
+  :carry(piece, to) = move else return tab.press("w")
+  label = match piece {
+    :frame(:yard) => "spare frame"
+    :frame(from) => place_name(works, from)
+    :stone(index) => "stone of {works.stones[index].weight}"
+  }
+
+  tab.press_in(label, "enter")
+  tab.press_in(place_name(works, to), "enter")
 }
 
 pub fn news(tab: BrowserTab) -> Text { tab.texts(css(".news")).join("") }
