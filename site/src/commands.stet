@@ -22,7 +22,7 @@ pub fn is_available(command: Command) -> Bool {
     :hint => session.is_building
     :undo => session.history.can_undo()
     :redo => session.history.can_redo()
-    :start_over => session.game.moves > 0
+    :start_over => not session.game.moves.is_empty()
     :put_back => true
   }
 }

@@ -5,10 +5,10 @@ import ./works { Move, Works }
 
 pub type Outcome = building | finished | fallen(first: PartId)
 
-pub type Game { pub readonly works: Works, pub readonly moves: Int = 0 }
+pub type Game { pub readonly works: Works, pub readonly moves: List<Move> = [] }
 
 pub fn Game.new(take works: Works) -> Game {
-  claim result.moves == 0 and identical(result.works, works)
+  claim result.moves.is_empty() and identical(result.works, works)
 
   Game { works }
 }
@@ -29,9 +29,9 @@ pub fn Game.outcome(self) -> Outcome {
 pub fn Game.after(self, move: Move) -> Game? {
   claim (result is not none) == (@outcome() is :building and @works.refusal(move) is none)
   claim if result is some(next) {
-    next.moves == @moves + 1 and next.works == @works.after(move)
+    next.moves == @moves + [move] and next.works == @works.after(move)
   }
 
   if @outcome() is not :building { return none }
-  Game { works: try @works.after(move), moves: @moves + 1 }
+  Game { works: try @works.after(move), moves: @moves + [move] }
 }

@@ -46,7 +46,7 @@ pub fn play(move: Move) {
   @history.record(@game)
   @game = next
   if @outcome is :finished {
-    (slug, moves) = (@level.slug, @game.moves)
+    (slug, moves) = (@level.slug, @game.moves.size)
     @saved.change(it => it.record(slug, moves))
   }
 }
@@ -57,7 +57,7 @@ pub fn replay() { @history.redo(edit @game) }
 
 // Starting over is a step like any other, so it can be undone.
 pub fn start_over() {
-  if @game.moves == 0 { return }
+  if @game.moves.is_empty() { return }
   @history.record(@game)
   @game = Game(@level.start())
 }

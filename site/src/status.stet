@@ -13,7 +13,7 @@ import ./words
 pub view StatusBar() {
   <footer>
     <p class="count">
-      <strong>{session.game.moves.with_noun("move", "moves")}</strong>
+      <strong>{session.game.moves.size.with_noun("move", "moves")}</strong>
       <small>"par {session.level.par}"</small>
     </p>
     <div class="words">
@@ -28,7 +28,7 @@ view News() {
   if session.collapse is some(collapse) {
     <span class="danger">{words.blame(session.works, collapse)}</span>
   } else if session.outcome is :finished {
-    "The bridge stands! " <Rating stars={stars(session.game.moves, session.level.par)}/>
+    "The bridge stands! " <Rating stars={stars(session.game.moves.size, session.level.par)}/>
   } else if hand.refusal is some(refusal) {
     <span class="danger">{refusal.message}</span>
   } else if hints.hint is some(hint) {
@@ -44,7 +44,7 @@ view Detail() {
   if session.collapse is some(collapse) {
     {words.aftermath(session.works, collapse)}
   } else if session.outcome is :finished {
-    {words.verdict(session.game.moves, session.level.par)}
+    {words.verdict(session.game.moves.size, session.level.par)}
   } else if words.warning(preview.works, preview.forces) is some(warning) {
     <strong class="danger">{warning}</strong>
   } else if hand.aim is some(:at(id)) {
