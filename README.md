@@ -2,7 +2,7 @@
 
 A puzzle of twelve stone bridges. A wooden frame holds each arch up until its keystone drops. Knock the frame out, and the arch pushes outward on both piers. With a frame or two and a little ballast, free every arch in as few moves as you can.
 
-Drag a frame or a stone, or press it and then its new place. Tab and Enter work too. While you hold a piece, the arrows show what would happen. **Hint** gives the next move of a shortest finish, **Ledger** sets out every pier's load, and **Rules** has the keys. Your best scores are kept in the browser, but a half-built bridge isn't.
+Drag a frame or a stone, or press it and then its new place. Tab and Enter work too. While you hold a piece, the arrows show what would happen. **Hint** gives the next move of a shortest finish, **Ledger** sets out every pier's load, and **Rules** has the keys. Your best scores are kept in the browser, and so are the moves made on each unfinished bridge, which Undo can still take back. Moves that you've undone or started over from are forgotten when you leave the bridge. Two tabs on the same bridge show the same game.
 
     stet run --watch                 # serves it on port 8080
     stet prove --thorough
@@ -43,7 +43,7 @@ model.tests is a second copy of the rules of moves and forces, which calls none 
 - That each bridge's par is the fewest moves. Both the hints' search and the model's own search have to find it.
 - That the hints' search comes to an answer. It's compared with the model's from every position of the first six bridges, and from up to 200 of each of the others.
 - Which reason is given for a refused move, and which way a part falls.
-- All that the page shows and does: the arrows, tags, sentences, stars and ledger, clicks, keys and drags, Undo, and saving. That includes putting the search's answer into words, and showing it only for the position that was asked about.
+- All that the page shows and does: the arrows, tags, sentences, stars and ledger, clicks, keys and drags, Undo, and saving scores and half-built bridges. That includes putting the search's answer into words, and showing it only for the position that was asked about.
 
 The artwork was checked by eye, in still pictures. No test checks how the animations look or how the sounds sound.
 

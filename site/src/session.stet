@@ -2,8 +2,10 @@
 import router
 import storage
 import extra/undo
+import ./attempts { Attempts, moves_to_keep, resume }
 import ./collapse { collapse_of }
 import ./game { Game }
+import ./hand
 import ./layout { Layout }
 import ./levels { levels }
 import ./scores { Scores }
@@ -11,12 +13,14 @@ import ./sound
 import ./works { Move }
 
 pub live saved = storage.slot("scores", Scores {})
+live attempts = storage.slot("attempts", Attempts {}, on.outside_change: follow_other_tab())
 
 pub var level_index = opening_level()
-pub var game = Game(levels[@level_index].start())
-pub var history = undo.History<Game>.new()
-
 pub live level = levels[@level_index]
+
+pub var game = saved_attempt().0
+pub var history = saved_attempt().1
+
 pub live layout = Layout(@level.start().plan.value)
 pub live works = @game.works
 pub live outcome = @game.outcome()
@@ -30,34 +34,57 @@ fn opening_level() -> Int {
   levels.find_where(listed => not @saved.value.best.has(listed.slug)) else 0
 }
 
+fn saved_attempt() -> (Game, undo.History<Game>) {
+  resume(@level.start(), @attempts.value.moves_on(@level.slug))
+}
+
+// Every step goes through here, so that it's saved. A tab that was asleep catches up first.
+fn take_step(step: fn()) {
+  @attempts.read_again()
+  step()
+  (slug, moves) = (@level.slug, moves_to_keep(@game))
+  @attempts.change(it => it.moves[slug] = moves)
+}
+
+// Otherwise the next move or Undo here would erase what was built there.
+fn follow_other_tab() {
+  if @attempts.value.moves_on(@level.slug) == moves_to_keep(@game) { return }
+  hand.let_go()
+  (@game, @history) = saved_attempt()
+}
+
 pub fn open_level(index: Int) {
-  // Choosing the bridge that's being built doesn't throw that work away.
-  if index == @level_index and @is_building { return }
+  // Choosing the bridge that's being built leaves even Redo as it was.
+  if index == @level_index and @outcome is not :finished { return }
   @level_index = index
-  @game = Game(@level.start())
-  @history.clear()
+  (@game, @history) = saved_attempt()
   router.replace("?bridge={@level.slug}")
 }
 
 // Does nothing if the move isn't allowed.
 pub fn play(move: Move) {
-  next = @game.after(move) else return
-  sound.accompany(move, @works, next.works)
-  @history.record(@game)
-  @game = next
+  take_step(() => {
+    next = @game.after(move) else return
+    sound.accompany(move, @works, next.works)
+    @history.record(@game)
+    @game = next
+  })
+
   if @outcome is :finished {
     (slug, moves) = (@level.slug, @game.moves.size)
     @saved.change(it => it.record(slug, moves))
   }
 }
 
-pub fn take_back() { @history.undo(edit @game) }
+pub fn take_back() { take_step(() => @history.undo(edit @game)) }
 
-pub fn replay() { @history.redo(edit @game) }
+pub fn replay() { take_step(() => @history.redo(edit @game)) }
 
 // Starting over is a step like any other, so it can be undone.
 pub fn start_over() {
-  if @game.moves.is_empty() { return }
-  @history.record(@game)
-  @game = Game(@level.start())
+  take_step(() => {
+    if @game.moves.is_empty() { return }
+    @history.record(@game)
+    @game = Game(@level.start())
+  })
 }

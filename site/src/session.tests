@@ -68,3 +68,65 @@ test "whatever is played, in either of two tabs, is still there to go on with or
 fn sight_of(tab: BrowserTab) -> List<Text> {
   tab.texts(css(".gauge, .load")) + [move_count(tab), news(tab)]
 }
+
+test "a bridge that has been finished starts afresh" {
+  tab = open_quietly("mill-race")
+  make_moves(tab, "yard>AB AB>BC BC>yard")
+  if each(true, false) { tab.reload() } else { choose(tab, "mill-race") }
+  expect move_count(tab) == "0 moves" and tab.is_disabled("Undo")
+}
+
+test "play on another bridge in another tab leaves this one's hand, Redo and save alone" {
+  (here, there) = (open_quietly("thin-ankles"), open_quietly("mill-race"))
+  make_moves(here, "yard>AB 4>B")
+  here.press("z")
+  here.click("stone of 4")
+  make_moves(there, "yard>AB AB>BC")
+  expect here.attribute("stone of 4", "aria-pressed") == "true" and here.is_enabled("Redo")
+  here.reload()
+  expect move_count(here) == "1 move"
+}
+
+test "a piece that's held is let go when another tab brings the bridge down" {
+  (here, there) = (open_quietly("thin-ankles"), open_quietly("thin-ankles"))
+  here.click("stone of 4")
+  here.hover("pier B")
+  make_moves(there, "yard>AB AB>BC")
+  expect here.texts(css(".culprit .gauge")) == ["B 6/4"]
+}
+
+const frame_in_ab = `{"carry":[{"frame":"yard"},{"at":4}]}`
+
+fn save_of(slug: Str, moves: Str) -> Text { `{"moves":{"` + slug + `":[` + moves + "]}}" }
+
+test "neither a move nor another tab's save is lost, though this tab hadn't heard of that" {
+  (slug, count) = each(("slow-mortar", "1 move"), ("thin-ankles", "2 moves"))
+  tab = open_quietly("thin-ankles")
+  tab.store(:local, "attempts", save_of(slug, frame_in_ab), is_heard: false)
+  make_moves(tab, "4>B")
+  expect move_count(tab) == count
+  tab.visit("/?bridge={slug}")
+  expect move_count(tab) == count and tab.count(css(".arch")) == 1
+}
+
+test "a damaged save is followed for as far as the rules allow" {
+  (rest, count) = each(
+    (`"wait",{"carry":[{"stone":0},{"at":1}]}`, "1 move"),
+    (`{"carry":[{"stone":9},{"at":99}]}`, "1 move"),
+    ("rubble", "0 moves"),
+  )
+  tab = open_quietly("thin-ankles")
+  tab.store(:local, "attempts", save_of("thin-ankles", "{frame_in_ab},{rest}"))
+  tab.reload()
+  expect move_count(tab) == count
+}
+
+test "the game goes on when nothing can be saved, and says so" {
+  tab = open_quietly("mill-race")
+  (before, after) = each(("", "yard>AB AB>BC BC>yard"), ("yard>AB", "AB>BC BC>yard"))
+  make_moves(tab, before)
+  tab.set_storage_full(true)
+  make_moves(tab, after)
+  expect news(tab) == "The bridge stands!"
+  expect tab.has_text(css("body"), "couldn't be saved")
+}

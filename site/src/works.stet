@@ -1,4 +1,5 @@
 // A bridge that's being built, and the moves that change it.
+import json { Json }
 import ./plan { Part, PartId, Plan, Weight }
 import ./rules { frames_in_use, is_allowed, is_built_pier, stage_after, stone_after }
 import ./stage { Stage, has_footing, is_held_up, is_supported }
@@ -10,6 +11,7 @@ pub type Place = yard | at(PartId)
 pub type Piece = frame(Place) | stone(Size)
 
 pub type Move = carry(piece: Piece, to: Place) | wait
+pub Move is Json
 
 pub data Stone { weight: Weight, place: Place }
 
