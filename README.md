@@ -2,7 +2,7 @@
 
 A puzzle of twelve stone bridges. A wooden frame holds each arch up until its keystone drops. Knock the frame out, and the arch pushes outward on both piers. With a frame or two and a little ballast, free every arch in as few moves as you can.
 
-Drag a frame or a stone, or press it and then its new place. Tab and Enter work too. While you hold a piece, the arrows show what would happen. **Hint** gives the next move of a shortest finish, **Ledger** sets out every pier's load, and **Rules** has the keys. Your best scores are kept in the browser, and so are the moves made on each unfinished bridge, which Undo can still take back. Moves that you've undone or started over from are forgotten when you leave the bridge. Two tabs on the same bridge show the same game.
+Drag a frame or a stone, or press it and then its new place. Tab and Enter work too. While you hold a piece, the arrows show what would happen if you put it where you're pointing, or in the yard if it can't go there. **Hint** gives the next move of a shortest finish, **Ledger** sets out every pier's load, and **Rules** has the keys. Your best scores are kept in the browser, and so are the moves made on each unfinished bridge, which Undo can still take back. Moves that you've undone or started over from are forgotten when you leave the bridge. Two tabs on the same bridge show the same game.
 
     stet run --watch                 # serves it on port 8080
     stet prove --thorough
@@ -10,6 +10,13 @@ Drag a frame or a stone, or press it and then its new place. Tab and Enter work 
     stet release                     # writes the site to site/dist
 
 It's written in Stet, whose pages are experimental. It has only been tried in Chromium.
+
+## Open questions
+
+The spec doesn't settle these.
+
+- Should a bridge have to stand while a piece is being carried? Today it needn't, so a frame's new place can steady the arch that it has just left. If it had to, par would be 10 and not 9 on Upstairs, 15 and not 14 on The Belfry, and 22 and not 20 on The Great Aqueduct.
+- Should an arch that's still on its frame outlast a pier beside it? Today it falls. Keeping it up would change how far a collapse goes, but not whether there is one, or which pier is named first.
 
 ## The rules
 
@@ -29,7 +36,7 @@ These hold for any plan of a bridge and any position, in every call that returns
 - The load that reaches the ground through piers and frames equals the weight of all the masonry and the placed stones. Each part's load and unbalanced thrust are exactly what the rules above give (forces.stet, loads.stet, thrust.stet).
 - A game is lost exactly when a standing pier is pushed by more than half of its load. A collapse's first pier is the one that's furthest beyond its limit, as rounded down, or in a tie the one that comes first in the plan (forces.stet, game.stet, collapse.stet).
 - A built part falls exactly when it gave way or lost its base or one of its piers, and a stone falls exactly when its pier does. Each later pier is picked by the same rule from what's left, and each part is recorded as falling with the pier that brought it down. A collapse always ends, and only when every pier that's left holds (works.stet, collapse.stet).
-- A game starts with only its lowest piers built, and is won exactly when every part stands free and no pier fails. Each move counts once, and none is taken after the end (works.stet, game.stet).
+- A game starts with only its lowest piers built, and is won exactly when every part stands free and no pier fails. Each move is recorded once, in order, and none is taken after the end (works.stet, game.stet).
 - A move is taken exactly when the rules allow it. The piece goes where it's sent, and the other stones keep their places and weights. A frame frees the arch that it leaves, and a pier rises only beside a new frame. A new keystone takes one move for each column of its span after the first, and the others come down by a step. Nothing else changes (rules.stet, works.stet).
 - Nothing stands on a part that isn't standing, stones are only on built piers or in the yard, and no frame is lost or gained. An arch is only freed after its keystone has dropped (stage.stet, works.stet).
 - When the hints' search gives a finish, its moves are allowed, no pier gives way during them, and no finish is shorter. When it says that there's none, there is none (solver.stet).
@@ -43,9 +50,10 @@ model.tests is a second copy of the rules of moves and forces, which calls none 
 - That each bridge's par is the fewest moves. Both the hints' search and the model's own search have to find it.
 - That the hints' search comes to an answer. It's compared with the model's from every position of the first six bridges, and from up to 200 of each of the others.
 - Which reason is given for a refused move, and which way a part falls.
+- That the sentence about a collapse's later piers names them in order, and says which were beyond their limits already. It's compared with the model for every collapse that a player can cause.
 - All that the page shows and does: the arrows, tags, sentences, stars and ledger, clicks, keys and drags, Undo, and saving scores and half-built bridges. That includes putting the search's answer into words, and showing it only for the position that was asked about.
 
-The artwork was checked by eye, in still pictures. No test checks how the animations look or how the sounds sound.
+The artwork was checked by eye, in still pictures. No test checks how the animations look or how the sounds sound, or that turning them off silences them.
 
 ## Stet's parts
 
