@@ -11,23 +11,25 @@ Drag a frame or a stone, or press it and then its new place. Tab and Enter work 
 
 It's written in Stet, whose pages are experimental. It has only been tried in Chromium.
 
-## Open questions
-
-The spec doesn't settle these.
-
-- Should a bridge have to stand while a piece is being carried? Today it needn't, so a frame's new place can steady the arch that it has just left. If it had to, par would be 10 and not 9 on Upstairs, 15 and not 14 on The Belfry, and 22 and not 20 on The Great Aqueduct.
-- Should an arch that's still on its frame outlast a pier beside it? Today it falls. Keeping it up would change how far a collapse goes, but not whether there is one, or which pier is named first.
-
 ## The rules
 
 - A move carries one frame or one stone, or waits for a keystone. A keystone drops at once in a bay that's one column wide, and takes one more move for each further column. Until then its frame has to stay. An arch weighs 12 for each column.
 - An upper frame stands on the free arch below it. An upper pier rises with the first frame beside it. Stones go on piers, and may stay there for good.
 - Weights and thrusts are whole numbers, and all the weight reaches the ground through piers or frames. A framed arch bears on its frame. A free one gives half of its load to each pier, and any odd unit to the right one.
 - A free arch pushes each pier outward with ¼ of its load if it's pointed, ½ if it's round and ¾ if it's flat, rounded up.
-- A pier hands its load and its unbalanced thrust to whatever it stands on. If that's an arch, the thrust goes through it to the pier on that side.
-- A pier's limit is half of its load, rounded down, and it fails only when its unbalanced thrust is more than that. Piers are judged when a piece has been put down, and not while it's being carried.
-- A collapse names the first pier that gave way. That's the one furthest beyond its limit, or the earlier letter in a tie. The arches beside it fall, even one that's on a frame, and so does all that stood on what fell. Then the piers that are left are judged again.
+- A pier hands its load and its unbalanced thrust to whatever it stands on. If that's an arch, the thrust goes through it to the pier on that side. If it's a pier, the thrust has an arrow of its own there.
+- A pier's limit is half of its load, rounded down, and it fails only when its unbalanced thrust is more than that. Piers are judged when a piece has been put down. A bridge needn't stand while a piece is being carried, so a frame's new place can steady the arch that it has just left.
+- A collapse names the first pier that gave way. That's the one furthest beyond its limit, or the earlier letter in a tie. The arches beside it fall, and so does all that stood on what fell. A framed arch falls with a pier beside it, as a free one does. Then the piers that are left are judged again. Every pier that had been built keeps its letter in the picture.
 - Par is the fewest moves possible. It earns three stars, and up to two moves more earn two.
+
+## Your own bridges
+
+- **Drawing.** Bridges opens the drawing office on a new design, or on a copy of any bridge. Its picture is the finished bridge without stones, and marks the piers that are beyond their limits. Edits can be undone, and the draft survives a reload.
+- **Limits.** A design has 1 to 3 tiers, each with at least one bay, and at most 12 arches and 9 columns. Spans are 1 to 3, and each upper bay lies within one bay of the tier below. Piers weigh 1 to 60. There are 1 or 2 frames, and up to 2 stones of 1 to 12, which may be equal. A name has up to 40 characters of any kind. An edit that would break a limit is refused, with the reason.
+- **Par.** A design's verdict is its par, "can't be finished" or "too large to check". The last is only given where over 20,000 positions can be reached without a collapse, and never depends on the clock. Hint gives up in the same way. Stars are shown only once par is known.
+- **Playing.** Any design can be played as the twelve are, and Edit leads back to the office. With equal stones, a hint says which to lift.
+- **Links.** The office and the game offer a link, such as `?plan=30-f1-40-f3-48-f1-42_c1-12-r1-12-r1-8-r1-14&frames=2&stones=2,8&name=Toll`. Tiers go from the ground up, parted by `_`. Pier weights alternate with bays, which are `p`, `r` or `f` and a span. An upper tier may begin with `c` and its first column, which is otherwise 0. Stones and name are optional, and other fields are ignored. A link that's malformed or beyond the limits says what's wrong, offers the list of bridges, and saves nothing.
+- **The list.** Playing a design, or opening its link, lists it under the twelve. Designs that differ only in name, or in the order of their stones, are one bridge, listed under the latest name given. Removing one removes its moves and its best score. Nothing done with one bridge changes another's.
 
 ## What's proved
 
