@@ -1,4 +1,5 @@
 // Draws the forces: orange for thrust, blue for weight, and a gauge on each pier.
+import ./collapse { Collapse }
 import ./curve { Curve, outline }
 import ./forces { Forces }
 import ./layout { Layout, Spot }
@@ -106,4 +107,19 @@ pub view Culprit(name: Str, spot: Spot, push: Int, resistance: Int) {
     <text class="forecast" y="-14">"gave way first"</text>
     <Gauge name={name} push={push} resistance={resistance}/>
   </g>
+}
+
+// The other piers that had been built keep their letters, and one that fell keeps its outline too.
+pub view Letters(works: Works, collapse: Collapse, layout: Layout) {
+  for id, part in works.plan.parts key id {
+    if not part.is_pier() or works.stages[id] is :unbuilt or id == collapse.first { continue }
+    spot = layout.spots[id]
+    <g class="nameplate" transform="translate({spot.x} {spot.spring})" aria-hidden="true">
+      if collapse.falls.has(id) {
+        <rect x={-spot.width / 2.0} width={spot.width} height={spot.floor - spot.spring}/>
+      }
+      <circle cy="44" r="12"/>
+      <text class="letter" y="44">{part.name}</text>
+    </g>
+  }
 }

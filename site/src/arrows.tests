@@ -1,5 +1,5 @@
 import test_tabs { css, open_tab }
-import ./player { detail, make_moves }
+import ./player { detail, make_moves, open_quietly }
 
 with test_tabs
 
@@ -89,4 +89,20 @@ test "each outline says what its arch will push or its pier will weigh" {
     == "← 9 → ← 27 → ← 9 → E ↓12 F ↓12 G ↓8 H ↓14 ← 6 → ← 6 → ← 6 →"
   tab.hover("arch BC")
   expect detail(tab).ends_with("Its keystone drops after 2 more moves.")
+}
+
+test "after a collapse every pier that had been built keeps its letter, standing or fallen" {
+  tab = open_quietly("belfry")
+  make_moves(tab, "yard>CD 2>C CD>BC 6>B BC>yard 2>yard 6>yard")
+  expect tab.texts(css(".letter")).sorted() == ["A", "B", "C", "D", "E", "F"]
+  expect tab.texts(css(".nameplate rect ~ text")) == ["C"]
+  tab.click("Undo")
+  expect tab.count(css(".nameplate")) == 0
+}
+
+// E and F rise with the very move that brings B down.
+test "an upper pier keeps its letter too, but only if it had risen" {
+  tab = open_quietly("great-aqueduct")
+  make_moves(tab, "yard>AB yard>CD AB>yard CD>EF")
+  expect tab.texts(css(".letter")).sorted() == ["A", "B", "C", "D", "E", "F"]
 }

@@ -1,5 +1,5 @@
 // The picture of the bridge, in layers from back to front.
-import ./arrows { Arrows, Culprit }
+import ./arrows { Arrows, Culprit, Letters }
 import ./dragging
 import ./festival { Bunting }
 import ./mason { Mason }
@@ -52,7 +52,9 @@ pub view Board() {
 }
 
 view ForceLayer() {
-  if session.outcome is :fallen(pier) {
+  if session.collapse is some(collapse) {
+    pier = collapse.first
+    <Letters works={session.works} collapse={collapse} layout={session.layout}/>
     <Culprit
       name={session.works.plan.parts[pier].name}
       spot={session.layout.spots[pier]}
