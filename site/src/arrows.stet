@@ -28,6 +28,9 @@ pub view Arrows(works: Works, forces: Forces, layout: Layout) {
         if stage is :standing { <Flow curve={curve}/> } else { <Load spot={spot} load={load}/> }
       } else {
         <Load spot={spot} load={load}/>
+        if works.plan.pier_above(id) is some(above) and forces.pushes[above] != 0 {
+          <HandedDown spot={spot} push={forces.pushes[above]}/>
+        }
         <Gauge name={part.name} push={forces.pushes[id]} resistance={forces.resistance(id)}/>
       }
     </g>
@@ -55,6 +58,19 @@ view Thrusts(spot: Spot, force: Int, passed_on: Int, is_held_back: Bool) {
       <text x={(neck + tail) / 2.0 + F64(side)} y="17">"{total}"</text>
     </g>
   }
+}
+
+// The push from the pier above comes down through the wall and turns aside, so that its figure is
+// clear of any stones on this pier.
+view HandedDown(spot: Spot, push: Int) {
+  side = if push < 0 { -1.0 } else { 1.0 }
+  (back, front, neck, tip) = (-4.0 * side, 4.0 * side, 47.0 * side, 59.0 * side)
+  top = spot.top - spot.spring + 4.0
+
+  <g class="thrust handed-down">
+    <path d="M{tip} -15L{neck} -28V-23H{front}V{top}H{back}V-7H{neck}V-2Z"/>
+    <text x={38.0 * side} y="-15">"{push.abs()}"</text>
+  </g>
 }
 
 // Dashes that run from the keystone down to each pier.

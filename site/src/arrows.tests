@@ -1,4 +1,4 @@
-import test_tabs { css, open_tab }
+import test_tabs { BrowserTab, css, open_tab }
 import ./player { detail, make_moves, open_quietly }
 
 with test_tabs
@@ -105,4 +105,30 @@ test "an upper pier keeps its letter too, but only if it had risen" {
   tab = open_quietly("great-aqueduct")
   make_moves(tab, "yard>AB yard>CD AB>yard CD>EF")
   expect tab.texts(css(".letter")).sorted() == ["A", "B", "C", "D", "E", "F"]
+}
+
+// Reads an arrow's figure, and gives it the sign of its tip, where its outline begins.
+fn push_shown(tab: BrowserTab, part: Str, side: Int) -> Int {
+  is_side = if side < 0 { "[d^='M-']" } else { ":not([d^='M-'])" }
+  figures = tab.texts(css("[data-part={part}] .thrust:not(.held-back) path{is_side} + text"))
+  side * figures.sum(figure => figure.to_int() else panic("an arrow has no figure"))
+}
+
+test "thrust from the pier above has its own arrow, so that a pier's arrows add up to its tag" {
+  set_time_limit(120s)
+  tab = open_quietly("great-aqueduct")
+  expect tab.count(css(".handed-down")) == 0
+  make_moves(tab, "yard>AB yard>BC AB>CD BC>EF 10>F EF>FG CD>GH FG>LM GH>IJ 6>J 10>E IJ>JK")
+  expect tab.texts(css("[data-part=A] .gauge")) == ["A 43/52"]
+  expect (push_shown(tab, "AB", -1), push_shown(tab, "A", -1)) == (-12, -31)
+
+  for piers in ["ABCD", "EFGH"] {
+    for i in 0..piers.size {
+      pier = piers[i..i + 1]
+      from_left = if i > 0 { push_shown(tab, piers[i - 1..i + 1], 1) } else { 0 }
+      from_right = if i + 1 < piers.size { push_shown(tab, piers[i..i + 2], -1) } else { 0 }
+      total = from_left + from_right + push_shown(tab, pier, -1) + push_shown(tab, pier, 1)
+      expect tab.has_text(css("[data-part={pier}] .gauge"), "{pier} {total.abs()}/")
+    }
+  }
 }

@@ -23,7 +23,7 @@ view Legend() {
     <p>
       <b class="thrust">"Orange arrows"</b>
       " are thrust. A free arch pushes outward on both of its piers. "
-      "A dashed arrow is still held back by a frame."
+      "A dashed arrow is still held back by a frame, and a bent one comes from the pier above."
     </p>
     <p>
       <b class="weight">"Blue arrows"</b>

@@ -45,6 +45,9 @@ pub fn Plan.checked(take parts: List<Part>) -> Plan? {
   Plan { parts }
 }
 
+// Only a pier ever stands on a pier.
+pub fn Plan.pier_above(self, pier: PartId) -> PartId? { @parts.find_where(part => part.base == pier) }
+
 fn is_well_placed(parts: [Part], id: PartId) -> Bool {
   require id < parts.size
 

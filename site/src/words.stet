@@ -55,9 +55,8 @@ fn explain_pier(works: Works, forces: Forces, id: PartId) -> Text {
     + handed_down(works, forces, id)
 }
 
-// A pier's arrows don't add up to its tag without the push from any pier that stands on it.
 fn handed_down(works: Works, forces: Forces, pier: PartId) -> Text {
-  above = works.plan.parts.find_where(part => part.base == pier) else return ""
+  above = works.plan.pier_above(pier) else return ""
   if forces.pushes[above] == 0 { return "" }
   " That counts {sideways(forces.pushes[above])} from {works.plan.parts[above].title()}."
 }
