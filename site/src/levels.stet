@@ -1,4 +1,5 @@
 // The bridges to build, roughly from the easiest to the hardest.
+import ./design { Design }
 import ./drafting { Tier, draft, flat, pointed, round }
 import ./plan { Weight }
 import ./works { Works }
@@ -17,6 +18,10 @@ pub data Level {
 
 pub fn Level.start(self) -> Works {
   Works(draft(@tiers) else panic("a level's tiers don't fit together"), @frames, @stones)
+}
+
+pub fn Level.design(self) -> Design {
+  Design(@tiers, @frames, @stones, @title) catch _ { panic("a level is beyond a design's limits") }
 }
 
 pub const levels: List<Level> = [
