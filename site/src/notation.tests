@@ -1,7 +1,9 @@
 // A short way for tests to write moves. "yard>AB" carries a frame from the yard to bay AB, "4>C"
 // carries the stone that weighs 4 to pier C, and "wait" waits.
+import ./design { Design }
 import ./drafting { Tier, draft }
 import ./levels { levels }
+import ./link
 import ./plan { Weight }
 import ./works { Move, Place, Works }
 
@@ -11,6 +13,11 @@ pub fn works_for(tiers: [Tier], frames: Size = 1, stones: [Weight] = []) -> Work
 
 pub fn bridge(slug: Str) -> Works {
   (levels.first_where(level => level.slug == slug) else panic("no such bridge")).start()
+}
+
+pub fn design_at(query: Str) -> Design {
+  :design(design) = link.read(query) else panic("the link was refused")
+  design
 }
 
 fn read_place(works: Works, name: Str) -> Place {

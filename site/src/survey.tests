@@ -1,5 +1,6 @@
 // Sets a bridge beside the model's copy of it, in every position that a player can reach.
 import random
+import ./design { Design }
 import ./drafting { Bay, Tier }
 import ./game { Game }
 import ./levels { Level }
@@ -108,5 +109,21 @@ fn made_up_tier(edit rng: random.Rng, first_column: Int, spans: [Int], heaviest:
     first_column: u8(first_column),
     piers: List.filled_by(spans.size + 1, _ => Weight(1 + rng.below(heaviest))),
     bays: spans.map(span => Bay { shape: Shape.all[rng.below(3)], span: u8(span) }),
+  }
+}
+
+// Any design within the limits may come up, though small ones are likelier.
+pub fn made_up_design(seed: u32, name: Str = "") -> Design {
+  var rng = random.new(seed)
+  height = 1 + rng.below(3)
+  loop {
+    var tiers = List<Tier>()
+    for index in 0..height {
+      spans = List.filled_by(1 + rng.below(1 + rng.below(9)), _ => 1 + rng.below(3))
+      tiers.push(made_up_tier(edit rng, if index == 0 { 0 } else { rng.below(9) }, spans, 60))
+    }
+
+    stones = List.filled_by(rng.below(3), _ => Weight(1 + rng.below(12)))
+    return Design(tiers, 1 + rng.below(2), stones, name) catch _ { continue }
   }
 }
