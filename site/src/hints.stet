@@ -3,7 +3,7 @@ import ./session
 import ./solver { Answer, Search }
 import ./works { Move, Piece, Place, Works }
 
-pub type Hint = thinking | make(move: Move, moves_left: Int) | hopeless
+pub type Hint = thinking | make(move: Move, moves_left: Int) | hopeless | too_large
 
 data Question { works: Works, hint: Hint }
 
@@ -36,8 +36,11 @@ pub action ask() {
 }
 
 fn hint_from(answer: Answer) -> Hint {
-  :solved(moves) = answer else return :hopeless
-  :make(moves.first() else panic("a hint was asked for a finished bridge"), moves.size)
+  match answer {
+    :solved(moves) => :make(moves.first() else panic("a hint was asked for a finished bridge"), moves.size)
+    :hopeless => :hopeless
+    :too_large => :too_large
+  }
 }
 
 pub fn says_to_lift(piece: Piece?) -> Bool {

@@ -7,7 +7,11 @@ import ./works { Move, Piece, Place, Stone, Works }
 
 part proofs/solver
 
-pub type Answer = solved(List<Move>) | hopeless
+// The search gives up once it has reached more safe positions than this. Swapping two equal stones
+// makes another position here, so it's twice the 20,000 that a design is always checked up to.
+const most_positions = 40_000
+
+pub type Answer = solved(List<Move>) | hopeless | too_large
 
 // `came_by` has the index of the step before this one, and the move from there.
 type Step { works: Works, moves: Size, came_by: (Size, Move)? }
@@ -23,11 +27,15 @@ type Trail {
   steps: List<Step> = [],
   leads: Heap<Lead> = Heap(),
   fewest_moves: Map<Position, Int> = Map(),
+  safe: Set<Position> = Set(),
 }
   claim every index in 0..@steps.size { is_true_step(@start, @steps, index) }
   claim every lead in @leads.items() { is_true_lead(@steps, lead) }
   claim is_heap(@leads.items(), is_more_promising)
   claim remembers_only_steps(@start, @fewest_moves, @steps)
+  claim every position in @safe {
+    any step in @steps { position_of(step.works) == position }
+  }
 
 // No way to finish is ever overlooked, since each step has either been followed up or has a lead.
 pub type Search { trail: Trail }
@@ -70,10 +78,14 @@ pub fn Search.advance(edit self, effort: Int) -> Answer? {
     every moves: List<Move> { not finishes(start, moves) }
   }
 
+  // Each of those is the position of a step, which was reached by the rules without a collapse.
+  claim if result is some(:too_large) { @trail.safe.size > 40_000 }
+
   for _ in 0..effort {
     proof no_finish_beats_the_leads(@trail)
     lead = copy @trail.leads.peek() else return :hopeless
     if @trail.steps[lead.step].works.is_finished() { return :solved(@trail.moves_to(lead.step)) }
+    if @trail.safe.size > most_positions { return :too_large }
     @trail.follow_best_lead()
   }
 
@@ -110,6 +122,7 @@ fn Trail.consider(edit self, take step: Step) {
   if @fewest_moves.get(position) is some(fewest) and fewest <= step.moves { return }
   @fewest_moves[position] = step.moves
   if first_to_give_way(step.works) is not none { return }
+  @safe.add(position)
   least_total = step.moves + least_moves_left(step.works)
   @leads.push(Lead { least_total, moves: step.moves, step: @steps.size }, is_more_promising)
   @steps.push(step)

@@ -1,6 +1,6 @@
 import ./drafting { Tier, round }
 import ./levels { Level, levels }
-import ./notation { works_for }
+import ./notation { design_at, works_for }
 import ./survey { Survey, made_up_level }
 
 test "every level can be finished safely in its par, and in no fewer moves" {
@@ -23,6 +23,25 @@ test "a bridge that can't stand is hopeless" {
   var search = Search(works_for([Tier { piers: [2, 2], bays: [round(1)] }], stones: [4]))
   expect search.advance(1) is none
   expect search.advance(1000) == :hopeless
+}
+
+test "the search gives up at the same point, however its work is divided" {
+  set_time_limit(120s)
+  start = design_at("plan=60{"-r1-60".repeat(8)}-f1-1&frames=2&stones=1,2").start()
+  var at_once = Search(start), in_slices = Search(start)
+  expect at_once.advance(1_000_000) == :too_large
+  while in_slices.advance(7) is none {}
+  expect in_slices.advance(1) == :too_large
+  expect in_slices.trail.safe.size == at_once.trail.safe.size
+  expect 40_000 < at_once.trail.safe.size < 40_100
+}
+
+// The arches can be in 320 safe states. Two equal stones can lie in 9 places in 45 ways, or in 81
+// if they're told apart, so the search counts 25,920 positions where a player would count 14,400.
+test "equal stones don't make a design of under 20,000 positions too large" {
+  set_time_limit(120s)
+  var search = Search(design_at("plan=60{"-r1-60".repeat(6)}-f1-1&frames=1&stones=1,1").start())
+  expect search.advance(1_000_000) == :hopeless and search.trail.safe.size == 320 * 81
 }
 
 test "the model finds the same par for every level" {
@@ -51,7 +70,7 @@ fn expect_shortest_finishes(level: Level, most_positions: Int) {
     var game = survey.sights[index].game, search = Search(game.works)
     answer = search.advance(100_000) else panic("the search didn't end")
     :solved(moves) = answer else {
-      expect moves_left[index] is none
+      expect answer == :hopeless and moves_left[index] is none
       continue
     }
 

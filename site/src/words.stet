@@ -115,6 +115,7 @@ pub fn advise(works: Works, hint: Hint) -> Text {
   match hint {
     :thinking => "The master mason is thinking…"
     :hopeless => "This bridge can't be finished from here. Undo a move, and ask again."
+    :too_large => "This bridge is too large to check from here. Build a little more, and ask again."
     :make(move, 1) => "{instruction(works, move)}. That finishes the bridge."
     :make(move, moves_left) =>
       "{instruction(works, move)}. You can finish in {moves_left} more moves."
