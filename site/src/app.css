@@ -10,11 +10,16 @@ h1 { margin: 0 auto 0 0; font-size: 1.15rem; font-style: italic; white-space: no
 
 main { flex: 1; display: flex; flex-direction: column }
 hgroup { max-width: 62rem; margin: 0 auto; padding: 0 1rem; text-align: center }
-h2 { margin: 0; font: 700 1.9rem/1.2 var(--font-heading) }
+h2 { margin: 0; font: 700 1.9rem/1.2 var(--font-heading); white-space: pre-wrap; overflow-wrap: anywhere }
 hgroup p { margin: 0.1rem 0 0; color: inherit; text-wrap: balance }
 
+.bad-link { align-items: center; justify-content: center; gap: 1rem; padding: 1rem; text-align: center }
+.bad-link p { margin: 0 }
+
+/* The title moves up into the top bar, where a long name has to keep clear of the buttons. */
 @media (min-width: 76rem) {
   hgroup { margin-top: -1.9rem; pointer-events: none }
+  hgroup h2 { max-width: calc(100vw - 50rem); margin-inline: auto }
 }
 
 @media (max-width: 44rem) {

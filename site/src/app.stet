@@ -3,10 +3,11 @@ import widgets/shortcuts
 import widgets/tooltips
 import ./board { Board }
 import ./commands { keyboard, perform }
-import ./hand
 import ./help { Help }
 import ./ledger { Ledger }
+import ./levels { levels }
 import ./picker { Picker }
+import ./screens
 import ./session
 import ./sound
 import ./status { StatusBar }
@@ -24,26 +25,47 @@ view Page() {
 
   <div
     class="game"
-    on.keydown={if @listener.press(event, keyboard) is some(command) { perform(command) }}
+    on.keydown={
+      if screens.screen is :game and @listener.press(event, keyboard) is some(command) {
+        perform(command)
+      }
+    }
   >
     <header class="top">
       <h1>"Knock Out the Props"</h1>
       <SheetButton sheet={:bridges}><Icon name={icons.layout_grid}/></SheetButton>
-      <SheetButton sheet={:ledger}><Icon name={icons.scale}/></SheetButton>
+      if screens.screen is :game {
+        <SheetButton sheet={:ledger}><Icon name={icons.scale}/></SheetButton>
+      }
       <SheetButton sheet={:rules}><Icon name={icons.book_open}/></SheetButton>
       <SoundButton/>
     </header>
-    <main>
-      <hgroup>
-        <h2>"{session.level_index + 1}. {session.level.title}"</h2>
-        <p>{session.level.advice}</p>
-      </hgroup>
-      <Board key={session.level_index}/>
-    </main>
-    <StatusBar/>
+    match screens.screen {
+      :game => <GameScreen/>
+      :bad_link(reason) => <BadLink reason={reason}/>
+    }
     <tooltips.Tooltips/>
     <OpenSheet/>
   </div>
+}
+
+view GameScreen() {
+  <main>
+    <hgroup>
+      <h2 dir="auto">{session.bridge.title()}</h2>
+      if session.bridge is :level(index) { <p>{levels[index].advice}</p> }
+    </hgroup>
+    <Board key={session.bridge.key()}/>
+  </main>
+  <StatusBar/>
+}
+
+view BadLink(reason: Str) {
+  <main class="bad-link">
+    <h2>"This link can't be opened"</h2>
+    <p role="alert">{reason}</p>
+    <button class="primary" on.click={@open_sheet = :bridges}>"Choose a bridge"</button>
+  </main>
 }
 
 view SheetButton(sheet: Sheet, children: view()) {
@@ -69,7 +91,7 @@ view OpenSheet() {
   match sheet {
     :bridges => <Picker
       on.choose={
-        hand.go_to_level(value)
+        screens.play(value)
         close_sheet()
       }
       on.close={close_sheet()}

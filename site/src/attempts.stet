@@ -7,7 +7,7 @@ import ./works { Move, Works }
 pub data Attempts { moves: Map<Text, List<Move>> = Map() }
 pub Attempts is Json
 
-pub fn Attempts.moves_on(self, slug: Str) -> List<Move> { @moves.get(slug) else [] }
+pub fn Attempts.moves_on(self, key: Str) -> List<Move> { @moves.get(key) else [] }
 
 // A finished bridge starts afresh. One that fell is kept, since Undo can still save it.
 pub fn moves_to_keep(game: Game) -> List<Move> {

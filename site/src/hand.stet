@@ -1,4 +1,5 @@
 // What the player is holding and pointing at. A move takes two presses, to lift and to put down.
+import ./bridge { Bridge }
 import ./session
 import ./works { Move, Piece, Place, Refusal }
 
@@ -20,10 +21,10 @@ pub fn let_go() {
 }
 
 // What was held or pointed at means nothing on another bridge.
-pub fn go_to_level(index: Int) {
+pub fn go_to(bridge: Bridge) {
   let_go()
   @aim = none
-  session.open_level(index)
+  session.open(bridge)
 }
 
 pub fn can_put(place: Place) -> Bool {

@@ -37,7 +37,8 @@ pub action ask() {
 
 fn hint_from(answer: Answer) -> Hint {
   match answer {
-    :solved(moves) => :make(moves.first() else panic("a hint was asked for a finished bridge"), moves.size)
+    :solved(moves) =>
+      :make(moves.first() else panic("a hint was asked for a finished bridge"), moves.size)
     :hopeless => :hopeless
     :too_large => :too_large
   }

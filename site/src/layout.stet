@@ -44,10 +44,13 @@ pub fn Layout.new(plan: Plan) -> Layout {
 
   right = spots.max_by(spot => spot.x)?.x else 0.0
   top = min((spots.last()?.top else 0.0) - 56.0, -280.0)
+
+  // A bridge of one column is narrower than its yard.
+  width = max(right + 128.0, 368.0)
   Layout {
     spots,
     yard: Rect { x: right / 2.0 - 170.0, y: 48.0, width: 340.0, height: 66.0 },
-    bounds: Rect { x: -64.0, y: top, width: right + 128.0, height: 122.0 - top },
+    bounds: Rect { x: (right - width) / 2.0, y: top, width, height: 122.0 - top },
   }
 }
 

@@ -1,4 +1,5 @@
 import ./levels { levels }
+import ./survey { made_up_design }
 
 test "every arch springs from its piers and meets in the middle" {
   curve = curve_for(each(Shape.pointed, Shape.round, Shape.flat), 2)
@@ -8,7 +9,18 @@ test "every arch springs from its piers and meets in the middle" {
 }
 
 test "every part is in the picture, and no two are reached in the same place" {
-  layout = Layout(levels[each(0..12)].start().plan.value)
+  expect_to_fit(Layout(levels[each(0..12)].start().plan.value))
+}
+
+test "any design fits in its picture too" (seed: u32) {
+  expect_to_fit(Layout(made_up_design(seed).plan()))
+}
+
+fn expect_to_fit(layout: Layout) {
+  for x in [layout.yard.x, layout.yard.x + layout.yard.width] {
+    expect layout.bounds.has(Point { x, y: layout.yard.y })
+  }
+
   for spot in layout.spots {
     expect layout.bounds.has(Point { x: spot.x + spot.width / 2.0, y: spot.top })
     middle = Point { x: spot.x, y: spot.spring }

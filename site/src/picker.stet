@@ -1,13 +1,15 @@
 // The dialog in which to choose a bridge.
+import ./bridge { Bridge }
 import ./curve { outline }
 import ./layout { Layout }
 import ./levels { Level, levels }
 import ./panel { Panel }
 import ./rating { Rating }
 import ./scores { stars }
+import ./screens
 import ./session
 
-pub view Picker(on.choose: Int, on.close) {
+pub view Picker(on.choose: Bridge, on.close) {
   <Panel title="Bridges" on.close={on.close()}>
     <ol>
       for index, level in levels {
@@ -16,8 +18,8 @@ pub view Picker(on.choose: Int, on.close) {
           <button
             class="plain"
             data-bridge={level.slug}
-            aria-current={index == session.level_index}
-            on.click={on.choose(index)}
+            aria-current={screens.screen is :game and session.bridge == :level(index)}
+            on.click={on.choose(:level(index))}
           >
             <Thumbnail level={level} is_built={best is not none}/>
             <strong>"{index + 1}. {level.title}"</strong>

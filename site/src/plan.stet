@@ -46,7 +46,9 @@ pub fn Plan.checked(take parts: List<Part>) -> Plan? {
 }
 
 // Only a pier ever stands on a pier.
-pub fn Plan.pier_above(self, pier: PartId) -> PartId? { @parts.find_where(part => part.base == pier) }
+pub fn Plan.pier_above(self, pier: PartId) -> PartId? {
+  @parts.find_where(part => part.base == pier)
+}
 
 fn is_well_placed(parts: [Part], id: PartId) -> Bool {
   require id < parts.size

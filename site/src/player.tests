@@ -4,12 +4,14 @@ import ./words { place_name }
 import ./works { Move, Works }
 
 // With the sound off a test can stay in the simulated browser, which is much quicker.
-pub fn open_quietly(slug: Str) -> BrowserTab {
-  tab = open_blank_tab()
+pub fn open_link(query: Str, browser: Str = "tab") -> BrowserTab {
+  tab = open_blank_tab(browser: browser)
   tab.store(:local, "sound", "false")
-  tab.visit("/?bridge={slug}")
+  tab.visit("/?{query}")
   tab
 }
+
+pub fn open_quietly(slug: Str) -> BrowserTab { open_link("bridge={slug}") }
 
 fn place_label(name: Str) -> Text {
   if name == "yard" { "the yard" } else if name.size == 1 { "pier {name}" } else { "arch {name}" }

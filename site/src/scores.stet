@@ -4,16 +4,16 @@ import json { Json }
 pub data Scores { best: Map<Text, Int> = Map() }
 pub Scores is Json
 
-pub fn Scores.record(edit self, slug: Str, moves: Int) {
-  claim @best.get(slug) == min(moves, (old @best).get(slug) else moves)
+pub fn Scores.record(edit self, key: Str, moves: Int) {
+  claim @best.get(key) == min(moves, (old @best).get(key) else moves)
   claim every bridge: Text {
-    bridge == slug or @best.get(bridge) == (old @best).get(bridge)
+    bridge == key or @best.get(bridge) == (old @best).get(bridge)
   }
 
   // Playing again never costs anyone a score.
   claim every bridge, before in old @best { @best.get(bridge) is some(now) and now <= before }
 
-  @best[slug] = min(moves, @best.get(slug) else moves)
+  @best[key] = min(moves, @best.get(key) else moves)
 }
 
 pub fn stars(moves: Int, par: Int) -> Int {

@@ -3,62 +3,64 @@ import router
 import storage
 import extra/undo
 import ./attempts { Attempts, moves_to_keep, resume }
+import ./bridge { Bridge }
 import ./collapse { collapse_of }
 import ./game { Game }
 import ./hand
 import ./layout { Layout }
 import ./levels { levels }
 import ./scores { Scores }
+import ./screens
 import ./sound
 import ./works { Move }
 
 pub live saved = storage.slot("scores", Scores {})
 live attempts = storage.slot("attempts", Attempts {}, on.outside_change: follow_other_tab())
 
-pub var level_index = opening_level()
-pub live level = levels[@level_index]
+pub var bridge = opening_bridge()
+pub live par: Int? = if @bridge is :level(index) { levels[index].par } else { none }
 
 pub var game = saved_attempt().0
 pub var history = saved_attempt().1
 
-pub live layout = Layout(@level.start().plan.value)
+pub live layout = Layout(@bridge.start().plan.value)
 pub live works = @game.works
 pub live outcome = @game.outcome()
 pub live collapse = collapse_of(@works)
 pub live is_building = @outcome is :building
 
 // The address may name a bridge. Otherwise it's the first that hasn't been finished.
-fn opening_level() -> Int {
+fn opening_bridge() -> Bridge {
+  if screens.linked() is some(:design(design)) { return :drawn(design) }
   slug = router.query("bridge")
-  if levels.find_where(listed => listed.slug == slug) is some(index) { return index }
-  levels.find_where(listed => not @saved.value.best.has(listed.slug)) else 0
+  if levels.find_where(listed => listed.slug == slug) is some(index) { return :level(index) }
+  :level(levels.find_where(listed => not @saved.value.best.has(listed.slug)) else 0)
 }
 
 fn saved_attempt() -> (Game, undo.History<Game>) {
-  resume(@level.start(), @attempts.value.moves_on(@level.slug))
+  resume(@bridge.start(), @attempts.value.moves_on(@bridge.key()))
 }
 
 // Every step goes through here, so that it's saved. A tab that was asleep catches up first.
 fn take_step(step: fn()) {
   @attempts.read_again()
   step()
-  (slug, moves) = (@level.slug, moves_to_keep(@game))
-  @attempts.change(it => it.moves[slug] = moves)
+  (key, moves) = (@bridge.key(), moves_to_keep(@game))
+  @attempts.change(it => it.moves[key] = moves)
 }
 
 // Otherwise the next move or Undo here would erase what was built there.
 fn follow_other_tab() {
-  if @attempts.value.moves_on(@level.slug) == moves_to_keep(@game) { return }
+  if @attempts.value.moves_on(@bridge.key()) == moves_to_keep(@game) { return }
   hand.let_go()
   (@game, @history) = saved_attempt()
 }
 
-pub fn open_level(index: Int) {
+pub fn open(chosen: Bridge) {
   // Choosing the bridge that's being built leaves even Redo as it was.
-  if index == @level_index and @outcome is not :finished { return }
-  @level_index = index
-  (@game, @history) = saved_attempt()
-  router.replace("?bridge={@level.slug}")
+  is_being_built = chosen.key() == @bridge.key() and @outcome is not :finished
+  @bridge = chosen
+  if not is_being_built { (@game, @history) = saved_attempt() }
 }
 
 // Does nothing if the move isn't allowed.
@@ -71,8 +73,8 @@ pub fn play(move: Move) {
   })
 
   if @outcome is :finished {
-    (slug, moves) = (@level.slug, @game.moves.size)
-    @saved.change(it => it.record(slug, moves))
+    (key, moves) = (@bridge.key(), @game.moves.size)
+    @saved.change(it => it.record(key, moves))
   }
 }
 
@@ -85,6 +87,6 @@ pub fn start_over() {
   take_step(() => {
     if @game.moves.is_empty() { return }
     @history.record(@game)
-    @game = Game(@level.start())
+    @game = Game(@bridge.start())
   })
 }

@@ -1,12 +1,13 @@
 // The bar under the picture, which says how things stand and has the buttons.
 import icons { Icon }
+import ./bridge { Bridge }
 import ./commands { Command, is_available, perform }
 import ./hand
 import ./hints
-import ./levels { levels }
 import ./preview
 import ./rating { Rating }
 import ./scores { stars }
+import ./screens
 import ./session
 import ./words
 
@@ -14,7 +15,7 @@ pub view StatusBar() {
   <footer>
     <p class="count">
       <strong>{session.game.moves.size.with_noun("move", "moves")}</strong>
-      <small>"par {session.level.par}"</small>
+      if session.par is some(par) { <small>"par {par}"</small> }
     </p>
     <div class="words">
       <p class="news" role="status"><News/></p>
@@ -28,7 +29,8 @@ view News() {
   if session.collapse is some(collapse) {
     <span class="danger">{words.blame(session.works, collapse)}</span>
   } else if session.outcome is :finished {
-    "The bridge stands! " <Rating stars={stars(session.game.moves.size, session.level.par)}/>
+    "The bridge stands! "
+    if session.par is some(par) { <Rating stars={stars(session.game.moves.size, par)}/> }
   } else if hand.refusal is some(refusal) {
     <span class="danger">{refusal.message}</span>
   } else if hints.hint is some(hint) {
@@ -44,7 +46,7 @@ view Detail() {
   if session.collapse is some(collapse) {
     {words.aftermath(session.works, collapse)}
   } else if session.outcome is :finished {
-    {words.verdict(session.game.moves.size, session.level.par)}
+    if session.par is some(par) { {words.verdict(session.game.moves.size, par)} }
   } else if words.warning(preview.works, preview.forces) is some(warning) {
     <strong class="danger">{warning}</strong>
   } else if hand.aim is some(:at(id)) {
@@ -68,16 +70,16 @@ view Buttons() {
     </CommandButton>
     <CommandButton command={:redo}><Icon name={icons.redo_2}/></CommandButton>
     <CommandButton command={:start_over}><Icon name={icons.rotate_ccw}/></CommandButton>
-    if @is_finished and session.level_index + 1 < levels.size { <NextButton/> }
+    if @is_finished and session.bridge.next() is some(next) { <NextButton next={next}/> }
   </div>
 }
 
 // This takes the focus while the key that made the last move may still be down.
-view NextButton() {
+view NextButton(next: Bridge) {
   <button
     class="primary"
     autofocus
-    on.click={hand.go_to_level(session.level_index + 1)}
+    on.click={screens.play(next)}
     on.keydown={if event.repeat and event.key is " " | "Enter" { event.prevent_default() }}
   >
     "Next bridge"

@@ -1,0 +1,30 @@
+// Which screen is showing, and the address that leads back to it.
+import router
+import ./bridge { Bridge }
+import ./hand
+import ./link { Reading }
+
+pub type Screen = game | bad_link(reason: Text)
+
+pub var screen = opening_screen()
+
+fn opening_screen() -> Screen {
+  if linked() is some(:refused(reason)) { :bad_link(reason) } else { :game }
+}
+
+// What the address says of a design. It's none unless the address is meant as a design's link.
+pub fn linked() -> Reading? {
+  has_design_fields = router.query("frames") is not none or router.query("stones") is not none
+  if router.query("plan") is none
+      and (router.query("bridge") is not none or not has_design_fields) {
+    return none
+  }
+
+  link.read(try router.url.cut('#').0.cut('?').1)
+}
+
+pub fn play(bridge: Bridge) {
+  hand.go_to(bridge)
+  @screen = :game
+  router.replace(bridge.address())
+}

@@ -1,0 +1,54 @@
+import test_tabs { css }
+import ./player { make_moves, move_count, news, open_link }
+
+with test_tabs
+
+test "a link opens its design, whose moves are kept and can be undone" {
+  tab = open_link("plan=16-r2-6-r2-16-r2-10&frames=2&stones=6,10&name=One&bridge=belfry#top")
+  expect tab.texts(css("h2")) == ["One"]
+  make_moves(tab, "yard>AB 6>B")
+  tab.reload()
+  expect move_count(tab) == "2 moves" and tab.texts(css(".gauge"))[1] == "B 0/6"
+  tab.click("Ledger")
+  expect tab.texts(css("dd")) == ["78", "54", "24"]
+  tab.click("Close")
+  tab.click("Undo")
+  expect tab.texts(css(".gauge"))[1] == "B 0/3"
+}
+
+test "a design falls by the same rules as the twelve, and has no next bridge when it stands" {
+  tab = open_link("plan=5-r1-6&frames=1&stones=1")
+  make_moves(tab, "yard>AB AB>yard")
+  expect news(tab)
+    == "Pier A gave way first. It was pushed 6 to the left, and its load of 11 resists only 5."
+  tab.press("z")
+  make_moves(tab, "1>A AB>yard")
+  expect news(tab) == "The bridge stands!" and not tab.is_visible("Next bridge")
+}
+
+test "a bad link says what's wrong, saves nothing, and offers the list of bridges" {
+  (query, reason) = each(
+    (
+      "plan=12-r1-8-r1-12_6-r2-6&frames=1",
+      "Each upper bay has to lie within one bay of the tier below.",
+    ),
+    ("plan=6-r1-6", "It doesn't say how many frames there are."),
+    ("frames=1&stones=4", "It has no plan."),
+    ("plan=%E0%&frames=1", "A pier's weight has to be a whole number."),
+  )
+  tab = open_link(query)
+  expect tab.texts(css("main [role=alert]")) == [reason] and tab.count(css(".board")) == 0
+  tab.click("Choose a bridge")
+  expect tab.count(css("[data-bridge]")) == 12 and tab.stored_keys(:local) == ["sound"]
+  tab.click(css("[data-bridge=mill-race]"))
+  expect tab.texts(css("h2")) == ["1. The Mill Race"] and tab.address() == "/?bridge=mill-race"
+}
+
+test "keys do nothing to the bridge that's hidden behind a bad link" {
+  tab = open_link("bridge=mill-race")
+  make_moves(tab, "yard>AB")
+  tab.visit("/?plan=6-r1")
+  tab.press(each("z", "r"))
+  tab.visit("/?bridge=mill-race&frames=2")
+  expect move_count(tab) == "1 move"
+}
