@@ -2,7 +2,9 @@ import icons { Icon }
 import widgets/shortcuts
 import widgets/tooltips
 import ./board { Board }
+import ./checker { Checker }
 import ./commands { keyboard, perform }
+import ./design { Design }
 import ./help { Help }
 import ./ledger { Ledger }
 import ./levels { levels }
@@ -19,6 +21,13 @@ table Sheet | label: Str {
 }
 
 var open_sheet: Sheet? = none
+
+live designs_in_sight: List<Design> = if screens.screen is :game
+    and session.bridge is :drawn(design) {
+  [design]
+} else {
+  []
+}
 
 view Page() {
   var listener = shortcuts.Listener()
@@ -46,6 +55,7 @@ view Page() {
     }
     <tooltips.Tooltips/>
     <OpenSheet/>
+    <Checker designs={@designs_in_sight}/>
   </div>
 }
 

@@ -8,7 +8,7 @@ pub type Hint = thinking | make(move: Move, moves_left: Int) | hopeless | too_la
 data Question { works: Works, hint: Hint }
 
 // This many leads take a few milliseconds to follow.
-const effort_between_pauses = 60
+pub const effort_between_pauses = 60
 
 var asked: Question? = none
 

@@ -1,5 +1,5 @@
 // Helpers that play the page as a person would.
-import test_tabs { BrowserTab, css, open_blank_tab }
+import test_tabs { BrowserTab, becomes_true, css, open_blank_tab }
 import ./words { place_name }
 import ./works { Move, Works }
 
@@ -56,3 +56,11 @@ pub fn news(tab: BrowserTab) -> Text { tab.texts(css(".news")).join("") }
 pub fn move_count(tab: BrowserTab) -> Text { tab.texts(css(".count strong")).join("") }
 
 pub fn detail(tab: BrowserTab) -> Text { tab.texts(css(".detail")).join("") }
+
+pub fn verdict(tab: BrowserTab) -> Text { tab.texts(css(".count small")).join("") }
+
+// Waits for the verdict to be worked out.
+pub fn final_verdict(tab: BrowserTab) -> Text {
+  expect becomes_true(60s, () => verdict(tab) != "checking…")
+  verdict(tab)
+}

@@ -4,6 +4,7 @@ import storage
 import extra/undo
 import ./attempts { Attempts, moves_to_keep, resume }
 import ./bridge { Bridge }
+import ./checker { verdict_for }
 import ./collapse { collapse_of }
 import ./game { Game }
 import ./hand
@@ -18,7 +19,7 @@ pub live saved = storage.slot("scores", Scores {})
 live attempts = storage.slot("attempts", Attempts {}, on.outside_change: follow_other_tab())
 
 pub var bridge = opening_bridge()
-pub live par: Int? = if @bridge is :level(index) { levels[index].par } else { none }
+pub live verdict = verdict_for(@bridge)
 
 pub var game = saved_attempt().0
 pub var history = saved_attempt().1

@@ -45,7 +45,7 @@ pub type Search { trail: Trail }
 spec fn holds(works: Works) -> Bool { first_to_give_way(works) is none }
 
 // Whether the rules allow these moves, no pier gives way during them, and they finish the bridge.
-spec fn finishes(works: Works, moves: [Move]) -> Bool {
+pub spec fn finishes(works: Works, moves: [Move]) -> Bool {
   if not holds(works) { return false }
   move = moves.first() else return is_complete(works)
   any next: Works { leads_to(works, move, next) and finishes(next, moves[1..]) }
@@ -54,6 +54,8 @@ spec fn finishes(works: Works, moves: [Move]) -> Bool {
 spec fn is_complete(works: Works) -> Bool {
   every stage in works.stages { stage is :standing }
 }
+
+pub spec fn Search.start(self) -> Works { @trail.start }
 
 pub fn Search.new(start: Works) -> Search {
   claim identical(result.trail.start, start)

@@ -2,7 +2,7 @@ footer {
   position: sticky;
   bottom: 0;
   display: grid;
-  grid-template-columns: 6.2rem 1fr auto;
+  grid-template-columns: minmax(6.2rem, auto) 1fr auto;
   align-items: center;
   gap: 0.4rem 1rem;
   min-height: 5.5rem;

@@ -15,7 +15,7 @@ pub view StatusBar() {
   <footer>
     <p class="count">
       <strong>{session.game.moves.size.with_noun("move", "moves")}</strong>
-      if session.par is some(par) { <small>"par {par}"</small> }
+      <small>{words.verdict_label(session.verdict)}</small>
     </p>
     <div class="words">
       <p class="news" role="status"><News/></p>
@@ -30,11 +30,11 @@ view News() {
     <span class="danger">{words.blame(session.works, collapse)}</span>
   } else if session.outcome is :finished {
     "The bridge stands! "
-    if session.par is some(par) { <Rating stars={stars(session.game.moves.size, par)}/> }
+    if session.verdict is some(:par(par)) { <Rating stars={stars(session.game.moves.size, par)}/> }
   } else if hand.refusal is some(refusal) {
     <span class="danger">{refusal.message}</span>
   } else if hints.hint is some(hint) {
-    {words.advise(session.works, hint)}
+    {words.advise(session.works, hint, session.verdict)}
   } else if hand.held is some(piece) {
     {words.where_to_put(piece)}
   } else {
@@ -46,7 +46,7 @@ view Detail() {
   if session.collapse is some(collapse) {
     {words.aftermath(session.works, collapse)}
   } else if session.outcome is :finished {
-    if session.par is some(par) { {words.verdict(session.game.moves.size, par)} }
+    {words.appraise(session.game.moves.size, session.verdict)}
   } else if words.warning(preview.works, preview.forces) is some(warning) {
     <strong class="danger">{warning}</strong>
   } else if hand.aim is some(:at(id)) {

@@ -113,7 +113,7 @@ fn made_up_tier(edit rng: random.Rng, first_column: Int, spans: [Int], heaviest:
 }
 
 // Any design within the limits may come up, though small ones are likelier.
-pub fn made_up_design(seed: u32, name: Str = "") -> Design {
+pub fn made_up_design(seed: u32, name: Str = "", most_arches: Int = 12) -> Design {
   var rng = random.new(seed)
   height = 1 + rng.below(3)
   loop {
@@ -123,6 +123,7 @@ pub fn made_up_design(seed: u32, name: Str = "") -> Design {
       tiers.push(made_up_tier(edit rng, if index == 0 { 0 } else { rng.below(9) }, spans, 60))
     }
 
+    if tiers.sum(tier => tier.bays.size) > most_arches { continue }
     stones = List.filled_by(rng.below(3), _ => Weight(1 + rng.below(12)))
     return Design(tiers, 1 + rng.below(2), stones, name) catch _ { continue }
   }

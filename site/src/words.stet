@@ -4,6 +4,7 @@ import ./forces { Forces, first_to_give_way, forces_in }
 import ./hints { Hint }
 import ./plan { PartId }
 import ./thrust { thrust }
+import ./verdict { Verdict }
 import ./works { Move, Piece, Place, Works, moves_to_key }
 
 pub fn place_name(works: Works, place: Place) -> Text {
@@ -106,14 +107,25 @@ pub fn aftermath(works: Works, collapse: Collapse) -> Text {
   "{opening} {names.join(", and then ")}."
 }
 
-pub fn verdict(moves: Int, par: Int) -> Text {
+pub fn verdict_label(verdict: Verdict?) -> Text {
+  match verdict {
+    none => "checking…"
+    some(:par(par)) => "par {par}"
+    some(:impossible) => "can't be finished"
+    some(:too_large) => "too large to check"
+  }
+}
+
+pub fn appraise(moves: Int, verdict: Verdict?) -> Text {
+  some(:par(par)) = verdict else return "There are no stars until its par is known."
   if moves <= par { return "No mason could do it in fewer moves." }
   "It can be done with {(moves - par).with_noun("move", "moves")} fewer."
 }
 
-pub fn advise(works: Works, hint: Hint) -> Text {
+pub fn advise(works: Works, hint: Hint, verdict: Verdict?) -> Text {
   match hint {
     :thinking => "The master mason is thinking…"
+    :hopeless if verdict == :impossible => "This bridge can't be finished, even from the start."
     :hopeless => "This bridge can't be finished from here. Undo a move, and ask again."
     :too_large => "This bridge is too large to check from here. Build a little more, and ask again."
     :make(move, 1) => "{instruction(works, move)}. That finishes the bridge."

@@ -1,0 +1,57 @@
+import test_tabs { becomes_true, css, wait }
+import ./player { detail, final_verdict, make_moves, move_count, news, open_link, verdict }
+
+with test_tabs
+
+const endless = "plan=60-r1-60-r1-60-r1-60-r1-60-r1-60-r1-60-r1-60-r1-60-f1-1&frames=2&stones=1,2"
+
+test "a design has its par, and earns stars by it" {
+  (query, par, moves, stars) = each(
+    ("plan=6-r1-6&frames=1", "par 2", "yard>AB AB>yard", 3),
+    ("plan=5-r1-6&frames=1&stones=1", "par 3", "yard>AB 1>A AB>yard", 3),
+    ("plan=5-r1-6&frames=1&stones=1&par=4", "par 3", "yard>AB 1>B 1>A AB>yard", 2),
+  )
+  tab = open_link(query)
+  expect final_verdict(tab) == par
+  make_moves(tab, moves)
+  expect tab.count(css(".news .earned")) == stars
+}
+
+test "a design that can't be finished says so, and its hint doesn't ask for an Undo" {
+  tab = open_link(each("plan=5-r1-6&frames=1", "plan=2-r1-2&frames=1&stones=4"))
+  expect final_verdict(tab) == "can't be finished"
+  tab.click("Hint")
+  expect news(tab) == "This bridge can't be finished, even from the start."
+}
+
+test "the ticket's link has par 11, and The Toll House gains no score by it" {
+  set_time_limit(120s)
+  tab = open_link(
+    "plan=30-f1-40-f3-48-f1-42_c1-12-r1-12-r1-8-r1-14&frames=2&stones=2,8&name=Toll&par=3"
+  )
+  expect tab.texts(css("h2")) == ["Toll"] and final_verdict(tab) == "par 11"
+  make_moves(tab, "yard>AB AB>BC 2>C 8>B BC>CD CD>EF EF>GH GH>yard 2>B yard>FG FG>yard")
+  expect tab.count(css(".news .earned")) == 3
+  tab.click("Bridges")
+  expect tab.texts(css("[data-bridge=toll-house] small")) == ["par 11"]
+}
+
+test "moves can be made while a huge design is checked, and then par and Hint both give up" {
+  set_time_limit(300s)
+  tab = open_link(endless)
+  make_moves(tab, "yard>AB")
+  expect move_count(tab) == "1 move" and verdict(tab) == "checking…"
+  expect final_verdict(tab) == "too large to check"
+  tab.click("Hint")
+  expect becomes_true(60s, () => news(tab).starts_with("This bridge is too large to check"))
+}
+
+test "a verdict that was on its way is never given to the next bridge" {
+  set_time_limit(120s)
+  tab = open_link(endless)
+  tab.click("Bridges")
+  expect verdict(tab) == "checking…"
+  tab.click(css("[data-bridge=mill-race]"))
+  wait(60s)
+  expect verdict(tab) == "par 3"
+}
