@@ -1,5 +1,5 @@
 import test_tabs { css, open_tab, wait }
-import ./player { make_moves, move_count, news }
+import ./player { final_verdict, make_moves, move_count, news, open_link }
 
 with test_tabs
 
@@ -75,6 +75,20 @@ fn notation_for(advice: Str) -> Text {
     ["Move", "the", "stone", "of", weight, "to", _, to] => "{weight}>{to}"
     else => panic("the hint names no move")
   }
+}
+
+test "with equal stones, a hint's words and its mark pick the same one" {
+  (first, other) = each(("115", "167"), ("167", "115"))
+  tab = open_link("plan=2-r1-2&frames=1&stones=4,4")
+  expect final_verdict(tab) == "par 4"
+  make_moves(tab, "yard>AB")
+  tab.press_in(css(".target[x='{first}']"), "enter")
+  tab.press_in("pier A", "enter")
+  tab.click("Hint")
+  expect news(tab) == "Move the stone of 4 in the yard to pier B. You can finish in 2 more moves."
+  expect tab.count(css(".hinted")) == 2 and tab.count(css(".hinted[aria-label='pier B']")) == 1
+  expect tab.attribute(css(".hinted[aria-label='stone of 4 in the yard']"), "x") == other
+  expect tab.is_visible("stone of 4 on pier A")
 }
 
 test "a hint says when there's no way on" {

@@ -8,7 +8,7 @@ import ./hints
 import ./layout { Rect }
 import ./session
 import ./timber { Frame }
-import ./words { place_name }
+import ./words { place_name, stone_name }
 import ./works { Piece, Place }
 
 pub view Places() {
@@ -52,7 +52,7 @@ pub view Pieces() {
     area = session.layout.stone(session.works.stones, index)
     fall = if stone.place is :at(pier) { fall_of(session.collapse, pier) } else { none }
     <StoneBlock area={area} weight={stone.weight} fall={fall}/>
-    <PieceTarget label="stone of {stone.weight}" area={area} piece={:stone(index)}/>
+    <PieceTarget label={stone_name(session.works, index)} area={area} piece={:stone(index)}/>
   }
 }
 

@@ -11,6 +11,14 @@ pub fn place_name(works: Works, place: Place) -> Text {
   if place is :at(id) { works.plan.parts[id].title() } else { "the yard" }
 }
 
+// Equal stones are told apart by where they are. If they're in the same place, either will do.
+pub fn stone_name(works: Works, index: Size) -> Text {
+  stone = works.stones[index]
+  name = "stone of {stone.weight}"
+  if works.stones.count(other => other.weight == stone.weight) == 1 { return name }
+  "{name} {if stone.place is :yard { "in" } else { "on" }} {place_name(works, stone.place)}"
+}
+
 // What to do next with empty hands.
 pub fn next_step(works: Works) -> Text {
   if works.stages.has(:framed(0)) {
@@ -140,6 +148,6 @@ fn instruction(works: Works, move: Move) -> Text {
     :carry(:frame(from), to) =>
       "Move a frame from {place_name(works, from)} to {place_name(works, to)}"
     :carry(:stone(index), to) =>
-      "Move the stone of {works.stones[index].weight} to {place_name(works, to)}"
+      "Move the {stone_name(works, index)} to {place_name(works, to)}"
   }
 }
