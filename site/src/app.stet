@@ -1,4 +1,5 @@
 import icons { Icon }
+import widgets/dialog
 import widgets/shortcuts
 import widgets/tooltips
 import ./board { Board }
@@ -22,11 +23,12 @@ table Sheet | label: Str {
 
 var open_sheet: Sheet? = none
 
-live designs_in_sight: List<Design> = if screens.screen is :game
-    and session.bridge is :drawn(design) {
-  [design]
-} else {
-  []
+// The one that fills the screen comes first.
+fn designs_in_sight() -> List<Design> {
+  var designs = List<Design>()
+  if screens.screen is :game and session.bridge is :drawn(design) { designs.push(design) }
+  if @open_sheet == :bridges { designs.extend(session.designs) }
+  designs
 }
 
 view Page() {
@@ -55,7 +57,8 @@ view Page() {
     }
     <tooltips.Tooltips/>
     <OpenSheet/>
-    <Checker designs={@designs_in_sight}/>
+    <dialog.ConfirmDialog/>
+    <Checker designs={designs_in_sight()}/>
   </div>
 }
 

@@ -9,6 +9,24 @@ pub Attempts is Json
 
 pub fn Attempts.moves_on(self, key: Str) -> List<Move> { @moves.get(key) else [] }
 
+pub fn Attempts.keep(edit self, key: Str, moves: [Move]) {
+  claim @moves_on(key) == moves
+  claim every bridge: Text {
+    bridge == key or @moves.get(bridge) == (old @moves).get(bridge)
+  }
+
+  @moves[key] = moves
+}
+
+pub fn Attempts.forget(edit self, key: Str) {
+  claim not @moves.has(key)
+  claim every bridge: Text {
+    bridge == key or @moves.get(bridge) == (old @moves).get(bridge)
+  }
+
+  _ = @moves.swap_remove(key)
+}
+
 // A finished bridge starts afresh. One that fell is kept, since Undo can still save it.
 pub fn moves_to_keep(game: Game) -> List<Move> {
   if game.outcome() is :finished { [] } else { game.moves }

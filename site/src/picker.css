@@ -6,9 +6,12 @@ ol {
   padding: 0;
   list-style: none;
 }
-li { margin: 0 }
+ol:focus { outline: none }
+li { position: relative; margin: 0 }
+h3 { margin: 1.25rem 0 0.5rem; font: 700 1.3rem var(--font-heading) }
+p { margin: 0 }
 
-button {
+.tile {
   display: grid;
   grid-template-columns: 100%;
   gap: 0.15rem;
@@ -20,9 +23,11 @@ button {
   border-radius: 0.6rem;
   text-align: center;
 }
-button:hover, button[aria-current="true"] { border-color: var(--primary); box-shadow: 0 0 0 1px var(--primary) }
-strong { margin-top: 0.3rem; font-family: var(--font-heading) }
+.tile:hover, .tile[aria-current="true"] { border-color: var(--primary); box-shadow: 0 0 0 1px var(--primary) }
+strong { margin: 0.3rem 0.4rem 0; font-family: var(--font-heading); white-space: pre-wrap; overflow-wrap: anywhere }
 small { display: flex; flex-wrap: wrap; gap: 0 0.5rem; align-items: center; justify-content: center }
+
+.corner { position: absolute; inset: 0.3rem 0.3rem auto auto; display: flex; gap: 0.3rem }
 
 .thumbnail {
   width: 100%;

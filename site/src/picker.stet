@@ -1,41 +1,90 @@
 // The dialog in which to choose a bridge.
+import icons { Icon }
+import widgets/dialog
 import ./bridge { Bridge }
+import ./checker { verdict_for }
 import ./curve { outline }
 import ./layout { Layout }
-import ./levels { Level, levels }
+import ./levels { levels }
 import ./panel { Panel }
 import ./rating { Rating }
 import ./scores { stars }
 import ./screens
 import ./session
+import ./words { verdict_label }
 
 pub view Picker(on.choose: Bridge, on.close) {
   <Panel title="Bridges" on.close={on.close()}>
     <ol>
-      for index, level in levels {
-        best = session.saved.value.best.get(level.slug)
-        <li>
-          <button
-            class="plain"
-            data-bridge={level.slug}
-            aria-current={screens.screen is :game and session.bridge == :level(index)}
-            on.click={on.choose(:level(index))}
-          >
-            <Thumbnail level={level} is_built={best is not none}/>
-            <strong>"{index + 1}. {level.title}"</strong>
-            <small>
-              <Rating stars={best.map(moves => stars(moves, level.par)) else 0}/>
-              if best is some(moves) { "best {moves}, par {level.par}" } else { "par {level.par}" }
-            </small>
-          </button>
-        </li>
+      for index in 0..levels.size {
+        <Tile bridge={:level(index)} on.choose={on.choose(value)}/>
       }
     </ol>
+    <h3>"Your bridges"</h3>
+    <ol class="own" tabindex="-1">
+      for design in session.designs key Bridge.drawn(design).key() {
+        <Tile bridge={:drawn(design)} on.choose={on.choose(value)}/>
+      }
+    </ol>
+    if session.designs.is_empty() {
+      <p class="muted">"A design is listed here once you've played it, or opened its link."</p>
+    }
   </Panel>
 }
 
-view Thumbnail(level: Level, is_built: Bool) {
-  live layout = Layout(level.start().plan.value)
+view Tile(bridge: Bridge, on.choose: Bridge) {
+  live best = session.saved.value.best.get(bridge.key())
+  live verdict = verdict_for(bridge)
+
+  <li>
+    <button
+      class="plain tile"
+      data-bridge={bridge.key()}
+      aria-current={screens.screen is :game and session.bridge.key() == bridge.key()}
+      on.click={on.choose(bridge)}
+    >
+      <Thumbnail bridge={bridge} is_built={@best is not none}/>
+      <strong dir="auto">{bridge.title()}</strong>
+      <small>
+        if @verdict is some(:par(par)) {
+          <Rating stars={@best.map(moves => stars(moves, par)) else 0}/>
+        }
+        if @best is some(moves) {
+          "best {moves}, {verdict_label(@verdict)}"
+        } else {
+          {verdict_label(@verdict)}
+        }
+      </small>
+    </button>
+    <div class="corner">
+      if bridge is :drawn(_) {
+        <button
+          class="icon small"
+          aria-label="Remove {bridge.title()}"
+          data-tip="Remove"
+          on.click={offer_to_remove(bridge)}
+        >
+          <Icon name={icons.trash_2}/>
+        </button>
+      }
+    </div>
+  </li>
+}
+
+action offer_to_remove(bridge: Bridge) {
+  skip if running
+
+  is_sure = await dialog.confirm(
+    "Remove {bridge.title()}?",
+    detail: "Its moves and its best score go too.",
+    accept: "Remove",
+    is_destructive: true,
+  )
+  if is_sure { screens.remove(bridge) }
+}
+
+view Thumbnail(bridge: Bridge, is_built: Bool) {
+  live layout = Layout(bridge.start().plan.value)
   live bounds = @layout.bounds
 
   <svg

@@ -64,3 +64,10 @@ pub fn final_verdict(tab: BrowserTab) -> Text {
   expect becomes_true(60s, () => verdict(tab) != "checking…")
   verdict(tab)
 }
+
+// Opens Bridges, and reads the player's own once they all have their verdicts.
+pub fn own_bridges(tab: BrowserTab) -> List<Text> {
+  if tab.count(css("dialog")) == 0 { tab.click("Bridges") }
+  expect becomes_true(60s, () => not tab.has_text(css("dialog"), "checking…"))
+  tab.texts(css(".own .tile > :is(strong, small)"))
+}

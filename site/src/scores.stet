@@ -16,6 +16,15 @@ pub fn Scores.record(edit self, key: Str, moves: Int) {
   @best[key] = min(moves, @best.get(key) else moves)
 }
 
+pub fn Scores.forget(edit self, key: Str) {
+  claim not @best.has(key)
+  claim every bridge: Text {
+    bridge == key or @best.get(bridge) == (old @best).get(bridge)
+  }
+
+  _ = @best.swap_remove(key)
+}
+
 pub fn stars(moves: Int, par: Int) -> Int {
   claim (result == 3) == (moves <= par)
   claim (result == 2) == (1 <= moves - par <= 2)

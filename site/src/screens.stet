@@ -3,6 +3,7 @@ import router
 import ./bridge { Bridge }
 import ./hand
 import ./link { Reading }
+import ./session
 
 pub type Screen = game | bad_link(reason: Text)
 
@@ -27,4 +28,10 @@ pub fn play(bridge: Bridge) {
   hand.go_to(bridge)
   @screen = :game
   router.replace(bridge.address())
+}
+
+// A bridge that's removed can't go on being played.
+pub fn remove(bridge: Bridge) {
+  if session.bridge.key() == bridge.key() { play(session.first_unfinished()) }
+  session.forget(bridge.key())
 }

@@ -12,11 +12,14 @@ import ./layout { Layout }
 import ./levels { levels }
 import ./scores { Scores }
 import ./screens
+import ./shelf { Shelf }
 import ./sound
 import ./works { Move }
 
 pub live saved = storage.slot("scores", Scores {})
 live attempts = storage.slot("attempts", Attempts {}, on.outside_change: follow_other_tab())
+live shelf = storage.slot("designs", Shelf {})
+pub live designs = @shelf.value.designs()
 
 pub var bridge = opening_bridge()
 pub live verdict = verdict_for(@bridge)
@@ -35,7 +38,25 @@ fn opening_bridge() -> Bridge {
   if screens.linked() is some(:design(design)) { return :drawn(design) }
   slug = router.query("bridge")
   if levels.find_where(listed => listed.slug == slug) is some(index) { return :level(index) }
+  first_unfinished()
+}
+
+pub fn first_unfinished() -> Bridge {
   :level(levels.find_where(listed => not @saved.value.best.has(listed.slug)) else 0)
+}
+
+task shelve_opening_bridge { shelve() }
+
+fn shelve() {
+  :drawn(design) = @bridge else return
+  (key, name) = (@bridge.key(), copy design.name)
+  @shelf.change(it => it.add(key, name))
+}
+
+pub fn forget(key: Str) {
+  @attempts.change(it => it.forget(key))
+  @saved.change(it => it.forget(key))
+  @shelf.change(it => it.forget(key))
 }
 
 fn saved_attempt() -> (Game, undo.History<Game>) {
@@ -47,7 +68,11 @@ fn take_step(step: fn()) {
   @attempts.read_again()
   step()
   (key, moves) = (@bridge.key(), moves_to_keep(@game))
-  @attempts.change(it => it.moves[key] = moves)
+  @attempts.change(it => it.keep(key, moves))
+
+  // Another tab may have removed this bridge, and no moves are kept for one that isn't listed.
+  @shelf.read_again()
+  if not @shelf.value.names.has(key) { shelve() }
 }
 
 // Otherwise the next move or Undo here would erase what was built there.
@@ -62,6 +87,7 @@ pub fn open(chosen: Bridge) {
   is_being_built = chosen.key() == @bridge.key() and @outcome is not :finished
   @bridge = chosen
   if not is_being_built { (@game, @history) = saved_attempt() }
+  shelve()
 }
 
 // Does nothing if the move isn't allowed.

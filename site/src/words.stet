@@ -147,7 +147,6 @@ fn instruction(works: Works, move: Move) -> Text {
     :wait => "Wait for the keystone"
     :carry(:frame(from), to) =>
       "Move a frame from {place_name(works, from)} to {place_name(works, to)}"
-    :carry(:stone(index), to) =>
-      "Move the {stone_name(works, index)} to {place_name(works, to)}"
+    :carry(:stone(index), to) => "Move the {stone_name(works, index)} to {place_name(works, to)}"
   }
 }

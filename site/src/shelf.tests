@@ -1,0 +1,106 @@
+import test_tabs { BrowserTab, css }
+import ./player { final_verdict, make_moves, move_count, open_link, open_quietly, own_bridges }
+
+with test_tabs
+
+const mortar = "plan=16-r2-6-r2-16-r2-10&frames=2"
+const single = "plan=6-r1-6&frames=1"
+
+fn remove(tab: BrowserTab, name: Str) {
+  if tab.count(css("dialog")) == 0 { tab.click("Bridges") }
+  tab.click("Remove {name}")
+  tab.click("Remove")
+}
+
+test "designs that differ only in name or the order of their stones are one bridge" {
+  set_time_limit(120s)
+  tab = open_link("{mortar}&stones=6,10&name=One")
+  expect final_verdict(tab) == "par 7"
+  make_moves(tab, "yard>AB 6>B")
+  tab.visit("/?{mortar}&stones=10,6&name=Two")
+  expect move_count(tab) == "2 moves" and tab.texts(css(".gauge"))[1] == "B 0/6"
+  expect own_bridges(tab) == ["Two", "par 7"]
+
+  tab.visit("/?{mortar}&stones=6,9")
+  expect move_count(tab) == "0 moves"
+  expect own_bridges(tab) == ["Two", "par 7", "Untitled bridge", "par 7"]
+  remove(tab, "Two")
+  expect own_bridges(tab) == ["Untitled bridge", "par 7"]
+  tab.visit("/?{mortar}&stones=10,6&name=Two")
+  expect move_count(tab) == "0 moves"
+}
+
+test "a link with no name leaves the name that was last given" {
+  tab = open_link("{single}&name=One")
+  tab.visit("/?{single}")
+  expect own_bridges(tab) == ["One", "par 2"]
+}
+
+test "each listed design has its own picture, verdict and best, and opens from the list" {
+  set_time_limit(120s)
+  tab = open_link("{single}&name=Stands")
+  make_moves(tab, "yard>AB AB>yard")
+  tab.visit("/?plan=5-r1-6-p1-6&frames=1&name=Falls")
+  tab.visit("/")
+  expect own_bridges(tab) == ["Stands", "best 2, par 2", "Falls", "can't be finished"]
+  expect tab.count(css(".own .rating")) == 1 and tab.count(css(".earned")) == 3
+  expect tab.count(css(".own .thumbnail polygon")) == 3
+  tab.click(css(".own .tile", showing: "Stands"))
+  expect tab.texts(css("h2")) == ["Stands"] and tab.address() == "/?{single}&name=Stands"
+}
+
+test "removing a bridge is asked about first, and takes its own moves and best and no other's" {
+  set_time_limit(120s)
+  tab = open_quietly("mill-race")
+  make_moves(tab, "yard>AB")
+  for query in ["plan=7-r1-6&frames=1&name=Kept", "{single}&name=Gone"] {
+    tab.visit("/?{query}")
+    make_moves(tab, "yard>AB AB>yard")
+    tab.press("z")
+  }
+
+  tab.click("Bridges")
+  tab.click("Remove Gone")
+  tab.click("Cancel")
+  expect own_bridges(tab) == ["Kept", "best 2, par 2", "Gone", "best 2, par 2"]
+  remove(tab, "Gone")
+  tab.reload()
+  expect tab.texts(css("h2")) == ["1. The Mill Race"] and move_count(tab) == "1 move"
+  expect own_bridges(tab) == ["Kept", "best 2, par 2"]
+  tab.click(css(".own .tile"))
+  expect move_count(tab) == "1 move"
+  tab.visit("/?{single}")
+  expect move_count(tab) == "0 moves"
+  expect own_bridges(tab) == ["Kept", "best 2, par 2", "Untitled bridge", "par 2"]
+}
+
+test "a bridge that's removed in another tab starts afresh here, and is listed again if it's played" {
+  set_time_limit(120s)
+  (here, there) = (open_link("{single}&name=One"), open_link("{single}&name=Two"))
+  make_moves(here, "yard>AB")
+  expect own_bridges(there) == ["Two", "par 2"]
+  remove(there, "Two")
+  expect move_count(here) == "0 moves" and own_bridges(there).is_empty()
+  make_moves(here, "yard>AB")
+  expect own_bridges(there) == ["One", "par 2"]
+}
+
+test "scores and moves from before there were designs still open" {
+  tab = open_link("{single}&name=One")
+  tab.store(:local, "scores", `{"best":{"mill-race":4}}`)
+  tab.store(:local, "attempts", `{"moves":{"thin-ankles":[{"carry":[{"frame":"yard"},{"at":4}]}]}}`)
+  make_moves(tab, "yard>AB AB>yard")
+  tab.visit("/")
+  expect tab.texts(css("h2")) == ["2. Thin Ankles"] and move_count(tab) == "1 move"
+  tab.click("Bridges")
+  expect tab.texts(css("[data-bridge=mill-race] small")) == ["best 4, par 3"]
+}
+
+test "a damaged entry is left out of the list, and the others stay" {
+  var shelf = Shelf {}
+  for key in ["rubble", single, "plan=61-r1-6&frames=1", "plan=06-r1-6&frames=1"] {
+    shelf.add(key, "a&b")
+  }
+
+  expect shelf.designs().map(design => link.write(design)) == ["{single}&name=a%26b"]
+}
