@@ -6,9 +6,11 @@ import ./board { Board }
 import ./checker { Checker }
 import ./commands { keyboard, perform }
 import ./design { Design }
+import ./desk
 import ./help { Help }
 import ./ledger { Ledger }
 import ./levels { levels }
+import ./office { Office }
 import ./picker { Picker }
 import ./screens
 import ./session
@@ -27,6 +29,7 @@ var open_sheet: Sheet? = none
 fn designs_in_sight() -> List<Design> {
   var designs = List<Design>()
   if screens.screen is :game and session.bridge is :drawn(design) { designs.push(design) }
+  if screens.screen is :office { designs.push(desk.draft) }
   if @open_sheet == :bridges { designs.extend(session.designs) }
   designs
 }
@@ -53,6 +56,7 @@ view Page() {
     </header>
     match screens.screen {
       :game => <GameScreen/>
+      :office => <Office/>
       :bad_link(reason) => <BadLink reason={reason}/>
     }
     <tooltips.Tooltips/>
@@ -105,6 +109,10 @@ view OpenSheet() {
     :bridges => <Picker
       on.choose={
         screens.play(value)
+        close_sheet()
+      }
+      on.draw={
+        screens.draw(value)
         close_sheet()
       }
       on.close={close_sheet()}

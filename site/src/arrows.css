@@ -33,7 +33,7 @@ path { stroke-linejoin: round; transition: d 0.3s, fill 0.3s }
 .strain-over text { fill: white }
 .strain-over > * { animation: tremble 0.12s 8 alternate }
 
-.culprit > rect { fill: #b3121f22; stroke: light-dark(#b3121f, #ff8f8f); stroke-width: 2; stroke-dasharray: 5 4 }
+.culprit > rect, .overpowered { fill: #b3121f22; stroke: light-dark(#b3121f, #ff8f8f); stroke-width: 2; stroke-dasharray: 5 4 }
 .nameplate rect { fill: none; stroke: var(--sketch); stroke-width: 1.3; stroke-dasharray: 5 4 }
 .nameplate circle { fill: #fffaf0; stroke: #8d7048; stroke-width: 1.5 }
 .nameplate text { fill: var(--ink) }

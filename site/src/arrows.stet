@@ -125,6 +125,17 @@ pub view Culprit(name: Str, spot: Spot, push: Int, resistance: Int) {
   </g>
 }
 
+// Marks a pier that's beyond its limit, in a bridge that's only drawn.
+pub view Overpowered(spot: Spot) {
+  <rect
+    class="overpowered"
+    x={spot.x - spot.width / 2.0 - 8.0}
+    y={spot.spring}
+    width={spot.width + 16.0}
+    height={spot.floor - spot.spring}
+  />
+}
+
 // The other piers that had been built keep their letters, and one that fell keeps its outline too.
 pub view Letters(works: Works, collapse: Collapse, layout: Layout) {
   for id, part in works.plan.parts key id {

@@ -10,7 +10,7 @@ import ./session
 import ./targets { Carried, Pieces, Places }
 
 // Below this scale the figures can't be read, so a narrow window scrolls instead.
-const least_scale = 0.62
+pub const least_scale = 0.62
 
 // A finger scrolls the picture unless it began on a piece. `touch-action` can't say that, since
 // it's ignored on the shapes inside an <svg>.

@@ -21,6 +21,13 @@ pub fn Bridge.start(self) -> Works {
   }
 }
 
+pub fn Bridge.design(self) -> Design {
+  match self {
+    :level(index) => levels[index].design()
+    :drawn(design) => design
+  }
+}
+
 pub fn Bridge.title(self) -> Text {
   match self {
     :level(index) => "{index + 1}. {levels[index].title}"

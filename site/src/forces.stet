@@ -86,6 +86,18 @@ spec fn is_overpowered(works: Works, forces: Forces, id: Int) -> Bool {
     and 2 * forces.pushes[id].abs() > forces.loads[id]
 }
 
+// All the piers that can't hold, in the plan's order.
+pub fn overpowered_piers(works: Works) -> List<PartId> {
+  claim every id in 0..works.stages.size {
+    result.has(id) == is_overpowered(works, forces_in(works), id)
+  }
+
+  forces = forces_in(works)
+  List.filled_by(works.stages.size, id => PartId(id)).filter(id => {
+    works.stages[id] is :standing and works.plan.parts[id].is_pier() and forces.excess(id) > 0
+  })
+}
+
 // The claims rank piers by this, and not by `excess`, so that a slip there can't change them too.
 spec fn beyond_limit(forces: Forces, id: Int) -> Int {
   max(forces.pushes[id], -forces.pushes[id]) - forces.loads[id].floor_div(2)

@@ -10,6 +10,7 @@ ol:focus { outline: none }
 li { position: relative; margin: 0 }
 h3 { margin: 1.25rem 0 0.5rem; font: 700 1.3rem var(--font-heading) }
 p { margin: 0 }
+.office { margin-bottom: 0.75rem }
 
 .tile {
   display: grid;

@@ -4,6 +4,9 @@ import widgets/dialog
 import ./bridge { Bridge }
 import ./checker { verdict_for }
 import ./curve { outline }
+import ./design { Design }
+import ./desk
+import ./edits { new_design }
 import ./layout { Layout }
 import ./levels { levels }
 import ./panel { Panel }
@@ -13,17 +16,25 @@ import ./screens
 import ./session
 import ./words { verdict_label }
 
-pub view Picker(on.choose: Bridge, on.close) {
+pub view Picker(on.choose: Bridge, on.draw: Design, on.close) {
   <Panel title="Bridges" on.close={on.close()}>
+    <div class="row office">
+      <button on.click={on.draw(new_design())}>
+        <Icon name={icons.drafting_compass}/>"New design"
+      </button>
+      if desk.has_draft {
+        <button on.click={on.draw(desk.draft)}>"Back to your draft"</button>
+      }
+    </div>
     <ol>
       for index in 0..levels.size {
-        <Tile bridge={:level(index)} on.choose={on.choose(value)}/>
+        <Tile bridge={:level(index)} on.choose={on.choose(value)} on.draw={on.draw(value)}/>
       }
     </ol>
     <h3>"Your bridges"</h3>
     <ol class="own" tabindex="-1">
       for design in session.designs key Bridge.drawn(design).key() {
-        <Tile bridge={:drawn(design)} on.choose={on.choose(value)}/>
+        <Tile bridge={:drawn(design)} on.choose={on.choose(value)} on.draw={on.draw(value)}/>
       }
     </ol>
     if session.designs.is_empty() {
@@ -32,7 +43,7 @@ pub view Picker(on.choose: Bridge, on.close) {
   </Panel>
 }
 
-view Tile(bridge: Bridge, on.choose: Bridge) {
+view Tile(bridge: Bridge, on.choose: Bridge, on.draw: Design) {
   live best = session.saved.value.best.get(bridge.key())
   live verdict = verdict_for(bridge)
 
@@ -57,6 +68,14 @@ view Tile(bridge: Bridge, on.choose: Bridge) {
       </small>
     </button>
     <div class="corner">
+      <button
+        class="icon small"
+        aria-label="Edit a copy of {bridge.title()}"
+        data-tip="Edit a copy"
+        on.click={on.draw(bridge.design())}
+      >
+        <Icon name={icons.pencil}/>
+      </button>
       if bridge is :drawn(_) {
         <button
           class="icon small"

@@ -71,3 +71,9 @@ pub fn own_bridges(tab: BrowserTab) -> List<Text> {
   expect becomes_true(60s, () => not tab.has_text(css("dialog"), "checking…"))
   tab.texts(css(".own .tile > :is(strong, small)"))
 }
+
+// Opens the drawing office on a copy of the bridge that has this title in the list.
+pub fn copy_to_office(tab: BrowserTab, title: Str) {
+  tab.click("Bridges")
+  tab.click("Edit a copy of {title}")
+}

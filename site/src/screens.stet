@@ -1,16 +1,22 @@
 // Which screen is showing, and the address that leads back to it.
 import router
 import ./bridge { Bridge }
+import ./design { Design }
+import ./desk
 import ./hand
 import ./link { Reading }
 import ./session
 
-pub type Screen = game | bad_link(reason: Text)
+pub type Screen = game | office | bad_link(reason: Text)
 
 pub var screen = opening_screen()
 
 fn opening_screen() -> Screen {
-  if linked() is some(:refused(reason)) { :bad_link(reason) } else { :game }
+  match linked() {
+    some(:refused(reason)) => :bad_link(reason)
+    none if router.query("office") is not none => :office
+    else => :game
+  }
 }
 
 // What the address says of a design. It's none unless the address is meant as a design's link.
@@ -30,8 +36,21 @@ pub fn play(bridge: Bridge) {
   router.replace(bridge.address())
 }
 
+pub fn draw(design: Design) {
+  desk.open(design)
+  @screen = :office
+  router.replace("?office")
+}
+
 // A bridge that's removed can't go on being played.
 pub fn remove(bridge: Bridge) {
-  if session.bridge.key() == bridge.key() { play(session.first_unfinished()) }
+  if session.bridge.key() == bridge.key() {
+    if @screen is :game {
+      play(session.first_unfinished())
+    } else {
+      hand.go_to(session.first_unfinished())
+    }
+  }
+
   session.forget(bridge.key())
 }

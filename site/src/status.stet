@@ -1,7 +1,9 @@
 // The bar under the picture, which says how things stand and has the buttons.
 import icons { Icon }
 import ./bridge { Bridge }
+import ./checker { verdict_for }
 import ./commands { Command, is_available, perform }
+import ./desk
 import ./hand
 import ./hints
 import ./preview
@@ -22,6 +24,21 @@ pub view StatusBar() {
       <p class="detail" aria-live="polite"><Detail/></p>
     </div>
     <Buttons/>
+  </footer>
+}
+
+pub view OfficeBar() {
+  <footer>
+    <p class="count" role="status">
+      <strong>"Verdict"</strong>
+      <small>{words.verdict_label(verdict_for(:drawn(desk.draft)))}</small>
+    </p>
+    <div class="words">
+      <p class="news" role="status">{words.assess(desk.finished)}</p>
+    </div>
+    <div class="buttons">
+      <button class="primary" on.click={screens.play(:drawn(desk.draft))}>"Play"</button>
+    </div>
   </footer>
 }
 

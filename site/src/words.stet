@@ -1,6 +1,6 @@
 // What the page says about a bridge.
 import ./collapse { Collapse }
-import ./forces { Forces, first_to_give_way, forces_in }
+import ./forces { Forces, first_to_give_way, forces_in, overpowered_piers }
 import ./hints { Hint }
 import ./plan { PartId }
 import ./thrust { thrust }
@@ -113,6 +113,21 @@ pub fn aftermath(works: Works, collapse: Collapse) -> Text {
   })
 
   "{opening} {names.join(", and then ")}."
+}
+
+// How a finished bridge would fare without stones.
+pub fn assess(finished: Works) -> Text {
+  forces = forces_in(finished)
+  tags = overpowered_piers(finished).map(pier => {
+    "{finished.plan.parts[pier].name} {forces.pushes[pier].abs()}/{forces.resistance(pier)}"
+  })
+
+  match tags {
+    [] => "Finished and without stones, every pier holds."
+    [tag] => "Finished and without stones, one pier is beyond its limit: {tag}."
+    else =>
+      "Finished and without stones, {tags.size} piers are beyond their limits: {tags.join(", ")}."
+  }
 }
 
 pub fn verdict_label(verdict: Verdict?) -> Text {

@@ -66,6 +66,15 @@ pub fn Works.new(take plan: Plan, frames: Size, stones: [Weight]) -> Works {
   }
 }
 
+// The bridge with every arch free and no stones on it, whether or not that can stand.
+pub fn Works.finished(take plan: Plan) -> Works {
+  claim identical(result.plan.value, plan) and result.stones.is_empty()
+  claim every stage in result.stages { stage is :standing }
+
+  stages = List.filled(plan.parts.size, Stage.standing)
+  Works { plan: Frozen.of(plan), frames: 0, stages, stones: [] }
+}
+
 fn first_stage(part: Part) -> Stage {
   if part.is_pier() and part.base is none { :standing } else { :unbuilt }
 }
