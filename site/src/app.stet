@@ -39,11 +39,7 @@ view Page() {
 
   <div
     class="game"
-    on.keydown={
-      if screens.screen is :game and @listener.press(event, keyboard) is some(command) {
-        perform(command)
-      }
-    }
+    on.keydown={if @listener.press(event, keyboard) is some(command) { perform(command) }}
   >
     <header class="top">
       <h1>"Knock Out the Props"</h1>

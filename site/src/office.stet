@@ -1,6 +1,7 @@
 // The drawing office, which has the draft's picture beside the fields that change it.
 import ./arrows { Arrows, Overpowered }
 import ./board { least_scale }
+import ./controls { Controls }
 import ./desk
 import ./forces { overpowered_piers }
 import ./layout { Layout }
@@ -13,6 +14,7 @@ pub view Office() {
     <Picture/>
     <section class="sheet">
       <h2>"The drawing office"</h2>
+      <Controls/>
     </section>
   </main>
   <OfficeBar/>

@@ -77,3 +77,8 @@ pub fn copy_to_office(tab: BrowserTab, title: Str) {
   tab.click("Bridges")
   tab.click("Edit a copy of {title}")
 }
+
+pub fn enter(tab: BrowserTab, field: Str, number: Int) {
+  tab.type(field, "{number}")
+  tab.press("enter")
+}

@@ -34,3 +34,13 @@ p { margin: 0; line-height: 1.3 }
 @media (max-height: 40rem) {
   footer { position: static }
 }
+
+/* The office's bar lies over its fields, and stays in sight since it says why an edit is refused. */
+.office { position: sticky; border-top: 1px solid var(--border) }
+.office .words { min-height: 0 }
+.office .count span { font-size: 0.8rem; color: var(--muted-foreground) }
+.office .count small { font: 700 1.15rem/1.1 var(--font-heading); color: inherit }
+
+@media (min-width: 68.01rem) {
+  .office { grid-template-columns: 10rem 1fr auto }
+}

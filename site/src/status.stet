@@ -28,15 +28,23 @@ pub view StatusBar() {
 }
 
 pub view OfficeBar() {
-  <footer>
+  <footer class="office">
     <p class="count" role="status">
-      <strong>"Verdict"</strong>
+      <span>"Verdict"</span>
       <small>{words.verdict_label(verdict_for(:drawn(desk.draft)))}</small>
     </p>
     <div class="words">
-      <p class="news" role="status">{words.assess(desk.finished)}</p>
+      <p class="news" role="status">
+        if desk.refusal is some(flaw) {
+          <span class="danger">"That can't be done. {flaw.message}"</span>
+        } else {
+          {words.assess(desk.finished)}
+        }
+      </p>
     </div>
     <div class="buttons">
+      <CommandButton command={:undo}><Icon name={icons.undo_2}/></CommandButton>
+      <CommandButton command={:redo}><Icon name={icons.redo_2}/></CommandButton>
       <button class="primary" on.click={screens.play(:drawn(desk.draft))}>"Play"</button>
     </div>
   </footer>

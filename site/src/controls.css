@@ -1,0 +1,13 @@
+fieldset { display: grid; gap: 0.5rem; min-width: 0; margin: 0; outline: none }
+legend { font: 700 1.1rem var(--font-heading) }
+label { gap: 0.1rem; margin: 0; font-size: 0.875rem }
+
+.line, .stone { display: flex; align-items: end; gap: 0.4rem }
+.stone { gap: 0 }
+small { padding-bottom: 0.5rem }
+fieldset label { flex: none; width: 4.4rem; white-space: nowrap }
+fieldset label.shape { flex: 1; min-width: 0; max-width: 9rem }
+fieldset :is(input, select) { width: 100%; min-width: 0 }
+
+/* The status bar lies over the bottom of the window, and would hide what Tab has reached. */
+input, select, button { scroll-margin-bottom: 12rem }

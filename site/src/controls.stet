@@ -1,0 +1,148 @@
+// The fields and buttons that change the draft. None is disabled at a limit, so that trying it
+// gives the reason.
+import icons { Icon }
+import ./desk
+import ./drafting { Bay, Tier }
+import ./edits { TierEdit }
+import ./plan { Shape }
+
+pub view Controls() {
+  <label>
+    "Name"
+    <input
+      dir="auto"
+      autocomplete="off"
+      value={desk.draft.name}
+      on.input={desk.apply(:rename(value))}
+    />
+  </label>
+  <Pieces/>
+  for index, tier in desk.draft.tiers key index {
+    <TierFields index={index} tier={tier} on.revise={desk.apply(:change_tier(index, value))}/>
+  }
+  <div><AddButton label="Add a tier" on.press={desk.apply(:add_tier)}>"Add a tier"</AddButton></div>
+}
+
+view Pieces() {
+  <fieldset tabindex="-1">
+    <legend>"In the yard"</legend>
+    <div class="line">
+      <label>
+        "Frames"
+        <select value={Int(desk.draft.frames)} on.change={desk.apply(:set_frames(value))}>
+          for count in 1..=2 { <option value="{count}">"{count}"</option> }
+        </select>
+      </label>
+      for index, weight in desk.draft.stones key index {
+        <div class="stone">
+          <label>
+            "Stone {index + 1}"
+            <input
+              type="number"
+              inputmode="numeric"
+              value={Int(weight)}
+              on.change={desk.apply(:set_stone(index, value))}
+            />
+          </label>
+          <RemoveButton
+            label="Remove stone {index + 1}"
+            on.press={desk.apply(:remove_stone(index))}
+          />
+        </div>
+      }
+    </div>
+    <div class="line">
+      <AddButton label="Add a stone" on.press={desk.apply(:add_stone)}>"Add a stone"</AddButton>
+    </div>
+  </fieldset>
+}
+
+// Each line has a pier, and then the bay to its right.
+view TierFields(index: Size, tier: Tier, on.revise: TierEdit) {
+  live letters = desk.finished.plan.parts
+    .filter(part => part.tier == index and part.is_pier())
+    .map(part => part.name)
+
+  <fieldset tabindex="-1">
+    <legend>
+      "Tier {index + 1}" if index == 0 { ", on the ground" }
+    </legend>
+    if index > 0 {
+      <div class="line">
+        <label>
+          "First column"
+          <input
+            type="number"
+            inputmode="numeric"
+            aria-label="First column of tier {index + 1}"
+            value={Int(tier.first_column)}
+            on.change={on.revise(:set_first_column(value))}
+          />
+        </label>
+        <small>"Pier A stands at column 0."</small>
+      </div>
+    }
+    for i, weight in tier.piers key i {
+      letter = @letters.get(i) else continue
+      <div class="line">
+        <label>
+          "Pier {letter}"
+          <input
+            type="number"
+            inputmode="numeric"
+            aria-label="Weight of pier {letter}"
+            value={Int(weight)}
+            on.change={on.revise(:set_pier(i, value))}
+          />
+        </label>
+        if tier.bays.get(i) is some(bay) and @letters.get(i + 1) is some(next) {
+          <BayFields index={i} bay={bay} name="{letter}{next}" on.revise={on.revise(value)}/>
+        }
+      </div>
+    }
+    <div class="line">
+      <AddButton label="Add a bay to tier {index + 1}" on.press={on.revise(:add_bay)}>
+        "Add a bay"
+      </AddButton>
+      <button class="ghost small" on.click={desk.apply(:remove_tier(index))}>
+        "Remove tier {index + 1}"
+      </button>
+    </div>
+  </fieldset>
+}
+
+view BayFields(index: Size, bay: Bay, name: Str, on.revise: TierEdit) {
+  <label class="shape">
+    "Arch {name}"
+    <select
+      aria-label="Shape of arch {name}"
+      value={bay.shape}
+      on.change={on.revise(:set_shape(index, value))}
+    >
+      for shape in Shape.all { <option value={shape.name}>{shape.name}</option> }
+    </select>
+  </label>
+  <label>
+    "Span"
+    <select
+      aria-label="Span of arch {name}"
+      value={Int(bay.span)}
+      on.change={on.revise(:set_span(index, value))}
+    >
+      for span in 1..=3 { <option value="{span}">"{span}"</option> }
+    </select>
+  </label>
+  <RemoveButton label="Remove arch {name}" on.press={on.revise(:remove_bay(index))}/>
+}
+
+view AddButton(label: Str, on.press, children: view()) {
+  <button class="small" aria-label={label} on.click={on.press()}>
+    <Icon name={icons.plus}/>children()
+  </button>
+}
+
+view RemoveButton(label: Str, on.press) {
+  <button class="ghost icon" aria-label={label} data-tip={label} on.click={on.press()}>
+    <Icon name={icons.x}/>
+  </button>
+}

@@ -1,0 +1,167 @@
+import test_tabs { BrowserTab, css, wait }
+import ./player {
+  copy_to_office, enter, final_verdict, make_moves, move_count, news, open_link, open_quietly,
+  verdict,
+}
+
+with test_tabs
+
+fn weights(tab: BrowserTab, letters: Str) -> Text {
+  letters.words().list().map(letter => tab.value("Weight of pier {letter}")).join(" ")
+}
+
+test "a pier that's made too light is marked, and a stone saves the design" {
+  set_time_limit(120s)
+  tab = open_link("plan=6-r1-6&frames=1")
+  copy_to_office(tab, "Untitled bridge")
+  expect final_verdict(tab) == "par 2" and tab.count(css(".overpowered")) == 0
+  enter(tab, "Weight of pier A", 5)
+  expect tab.texts(css(".strain-over")) == ["A 6/5"] and tab.count(css(".overpowered")) == 1
+  expect final_verdict(tab) == "can't be finished"
+  tab.click("Add a stone")
+  enter(tab, "Stone 1", 1)
+  expect final_verdict(tab) == "par 3" and tab.texts(css(".strain-over")) == ["A 6/5"]
+  tab.click("Play")
+  expect tab.address() == "/?plan=5-r1-6&frames=1&stones=1"
+}
+
+test "a copy of Thin Ankles is edited, undone and reloaded, and the bridge itself is left alone" {
+  set_time_limit(120s)
+  tab = open_quietly("thin-ankles")
+  make_moves(tab, "yard>AB 4>B")
+  copy_to_office(tab, "2. Thin Ankles")
+  expect final_verdict(tab) == "par 6" and tab.is_disabled("Undo")
+  enter(tab, "Weight of pier B", 6)
+  expect final_verdict(tab) == "par 5"
+  enter(tab, "Weight of pier D", 6)
+  expect final_verdict(tab) == "par 4"
+  tab.click("Undo")
+  expect final_verdict(tab) == "par 5" and weights(tab, "B D") == "6 2"
+  tab.reload()
+  expect final_verdict(tab) == "par 5" and weights(tab, "B D") == "6 2"
+  tab.click("Bridges")
+  tab.click(css("[data-bridge=thin-ankles]"))
+  expect move_count(tab) == "2 moves" and verdict(tab) == "par 6"
+}
+
+test "every kind of field and button changes its own part, by pointer or by keyboard" {
+  set_time_limit(120s)
+  tab = open_link("office")
+  is_by_key = each(true, false)
+  for (target, text) in [
+    ("Add a bay to tier 1", ""), ("Add a bay to tier 1", ""), ("Weight of pier C", "33"),
+    ("Remove arch AB", ""), ("Span of arch BC", "3"), ("Shape of arch BC", "flat"),
+    ("Add a tier", ""), ("First column of tier 2", "2"), ("Add a bay to tier 2", ""),
+    ("Shape of arch EF", "pointed"), ("Weight of pier D", "7"), ("Add a tier", ""),
+    ("Remove tier 3", ""), ("Frames", "2"), ("Add a stone", ""), ("Add a stone", ""),
+    ("Stone 2", "9"), ("Remove stone 1", ""), ("Name", "z y"), ("Play", ""),
+  ] {
+    if text != "" {
+      tab.type(target, text)
+    } else if is_by_key {
+      tab.press_in(target, "enter")
+    } else {
+      tab.click(target)
+    }
+  }
+
+  expect tab.address() == "/?plan=12-r1-33-f3-12_c2-7-r1-12-p1-12&frames=2&stones=9&name=z%20y"
+}
+
+test "a refused edit gives its reason, puts its field back, and isn't a step to undo" {
+  set_time_limit(300s)
+  (field, text, reason) = each(
+    ("Weight of pier A", "61", "A pier weighs 1 to 60."),
+    ("Stone 1", "0", "A stone weighs 1 to 12."),
+    ("Span of arch EF", "2", "Each upper bay has to lie within one bay of the tier below."),
+    ("First column of tier 2", "-1", "Each upper bay has to lie within one bay of the tier below."),
+  )
+  tab = open_quietly("mill-race")
+  copy_to_office(tab, "5. Upstairs")
+  (before, tags) = (tab.value(field), tab.texts(css(".gauge")))
+  tab.type(field, text)
+  tab.press(each("tab", "enter"))
+  expect news(tab) == "That can't be done. {reason}" and tab.is_disabled("Undo")
+  expect tab.value(field) == before and tab.texts(css(".gauge")) == tags
+  enter(tab, "Weight of pier A", 60)
+  expect news(tab).starts_with("Finished")
+}
+
+test "a thirteenth arch is refused" {
+  set_time_limit(120s)
+  tab = open_quietly("mill-race")
+  copy_to_office(tab, "12. The Great Aqueduct")
+  tab.click("Add a bay to tier 1")
+  expect news(tab) == "That can't be done. A design has at most 12 arches."
+  expect tab.count(css(".arch")) == 12
+}
+
+test "a name stops at 40 characters, and is undone in one step" {
+  set_time_limit(120s)
+  tab = open_link("office")
+  enter(tab, "Weight of pier A", 20)
+  tab.type("Name", "x".repeat(41))
+  expect tab.value("Name") == "x".repeat(40)
+  expect news(tab) == "That can't be done. A name has at most 40 characters."
+  tab.press_in("Play", "z")
+  expect tab.value("Name") == "" and weights(tab, "A") == "20"
+  tab.press("y")
+  expect tab.value("Name") == "x".repeat(40)
+}
+
+test "Undo brings back the draft that a copy replaced" {
+  set_time_limit(120s)
+  tab = open_link("office")
+  enter(tab, "Weight of pier A", 20)
+  copy_to_office(tab, "2. Thin Ankles")
+  tab.click("Undo")
+  expect weights(tab, "A B") == "20 12"
+}
+
+test "two tabs share the draft, and Undo in one can't erase the other's edit" {
+  set_time_limit(120s)
+  (here, there) = (open_link("office"), open_link("office"))
+  enter(here, "Weight of pier A", 20)
+  enter(there, "Weight of pier B", 5)
+  expect weights(here, "A B") == "20 5" and here.is_disabled("Undo")
+  expect final_verdict(here) == "can't be finished"
+}
+
+test "drawing goes on when nothing can be saved, and says so" {
+  tab = open_link("office")
+  tab.set_storage_full(true)
+  enter(tab, "Weight of pier A", 20)
+  enter(tab, "Weight of pier B", 30)
+  expect weights(tab, "A B") == "20 30" and tab.has_text(css("body"), "couldn't be saved")
+}
+
+test "an edit takes the old verdict away at once, and one that's overtaken is never shown" {
+  set_time_limit(300s)
+  tab = open_quietly("mill-race")
+  copy_to_office(tab, "12. The Great Aqueduct")
+  expect final_verdict(tab) == "par 20"
+  enter(tab, "Weight of pier A", 60)
+  expect verdict(tab) == "checking…"
+  tab.click("Bridges")
+  tab.click("New design")
+  wait(60s)
+  expect verdict(tab) == "par 2"
+}
+
+test "in a window of any size, the reason is in sight and each field is clear of the status bar" {
+  set_time_limit(300s)
+  (width, height) = each((1280, 641), (360, 640), (740, 360))
+  tab = open_link("plan=9-r2-9_c1-9-p1-9&frames=2&stones=12,12")
+  copy_to_office(tab, "Untitled bridge")
+  tab.resize(width, height)
+  expect not tab.overflows_horizontally(css("html, main section"))
+  tab.tap("Add a stone")
+  reason = tab.bounding_box(css(".news .danger"))
+  expect reason.y >= 0.0 and reason.y + reason.height <= F64(height)
+  tab.focus("Name")
+  while not tab.is_focused("Add a tier") {
+    tab.press("tab")
+    box = tab.bounding_box(css("main :focus"))
+    expect 0.0 <= box.y + box.height / 2.0 <= tab.bounding_box(css("footer")).y
+  }
+}
