@@ -12,6 +12,7 @@ main { flex: 1; display: flex; flex-direction: column }
 hgroup { max-width: 62rem; margin: 0 auto; padding: 0 1rem; text-align: center }
 h2 { margin: 0; font: 700 1.9rem/1.2 var(--font-heading); white-space: pre-wrap; overflow-wrap: anywhere }
 hgroup p { margin: 0.1rem 0 0; color: inherit; text-wrap: balance }
+.design-tools { display: flex; gap: 0.4rem; width: min(34rem, 100% - 1.5rem); margin: 0.4rem auto 0 }
 
 .bad-link { align-items: center; justify-content: center; gap: 1rem; padding: 1rem; text-align: center }
 .bad-link p { margin: 0 }

@@ -14,6 +14,7 @@ import ./office { Office }
 import ./picker { Picker }
 import ./screens
 import ./session
+import ./share { Share }
 import ./sound
 import ./status { StatusBar }
 
@@ -68,6 +69,12 @@ view GameScreen() {
       <h2 dir="auto">{session.bridge.title()}</h2>
       if session.bridge is :level(index) { <p>{levels[index].advice}</p> }
     </hgroup>
+    if session.bridge is :drawn(design) {
+      <div class="design-tools">
+        <button on.click={screens.draw(design)}><Icon name={icons.pencil}/>"Edit"</button>
+        <Share design={design}/>
+      </div>
+    }
     <Board key={session.bridge.key()}/>
   </main>
   <StatusBar/>

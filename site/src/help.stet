@@ -60,6 +60,13 @@ view Rules() {
       "whatever it stands on. Piers are judged once a piece has been put down."
     </p>
   </section>
+  <section>
+    <h3>"Your own bridges"</h3>
+    <p>
+      "Open Bridges to draw a new design, or to edit a copy of any bridge. The page works out its "
+      "par, and its link lets anyone play it."
+    </p>
+  </section>
 }
 
 view Sample() {

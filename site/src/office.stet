@@ -7,6 +7,7 @@ import ./forces { overpowered_piers }
 import ./layout { Layout }
 import ./masonry { Ashlar, Masonry }
 import ./scenery { Scenery }
+import ./share { Share }
 import ./status { OfficeBar }
 
 pub view Office() {
@@ -14,6 +15,7 @@ pub view Office() {
     <Picture/>
     <section class="sheet">
       <h2>"The drawing office"</h2>
+      <Share design={desk.draft}/>
       <Controls/>
     </section>
   </main>
