@@ -15,6 +15,7 @@ p { margin: 0 }
 .tile {
   display: grid;
   grid-template-columns: 100%;
+  align-content: start;
   gap: 0.15rem;
   width: 100%;
   height: 100%;
