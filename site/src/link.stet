@@ -4,6 +4,8 @@ import ./design { Design, Flaw }
 import ./drafting { Bay, Tier }
 import ./plan { Shape, Weight }
 
+part proofs/link
+
 pub table Garble | message: Str {
   no_plan        | "It has no plan."
   no_frames      | "It doesn't say how many frames there are."
@@ -25,20 +27,37 @@ table letter_for(shape: Shape) -> Str {
 
 // The query has no "?" before it.
 pub fn write(design: Design) -> Text {
-  var query = "plan={design.tiers.map(write_tier).join("_")}&frames={design.frames}"
-  if not design.stones.is_empty() {
-    query += "&stones={design.stones.map(weight => "{weight}").join(",")}"
-  }
-
+  (plan, stones) = (write_plan(design.tiers), write_stones(design.stones))
+  var query = "plan={plan}&frames={design.frames}"
+  if not design.stones.is_empty() { query += "&stones={stones}" }
   if design.name != "" { query += "&name={design.name.percent_encode()}" }
   query
 }
 
-fn write_tier(tier: Tier) -> Text {
-  var text = if tier.first_column == 0 { "" } else { "c{tier.first_column}-" }
-  for i, bay in tier.bays { text += "{tier.piers[i]}-{letter_for(bay.shape)}{bay.span}-" }
-  text + "{tier.piers[tier.bays.size]}"
+fn write_plan(tiers: [Tier]) -> Text {
+  claim every tier in tiers { write_tier(tier) returns _ }
+
+  tiers.map(write_tier).join("_")
 }
+
+fn write_tier(tier: Tier) -> Text {
+  if tier.first_column == 0 { return write_row(tier) }
+  "c{write_number(tier.first_column)}-{write_row(tier)}"
+}
+
+fn write_row(tier: Tier) -> Text { row_words(tier).join("-") }
+
+fn row_words(tier: Tier) -> List<Text> {
+  List.filled_by(2 * tier.bays.size + 1, i => {
+    if i % 2 == 0 { write_number(tier.piers[i / 2]) } else { write_bay(tier.bays[i / 2]) }
+  })
+}
+
+fn write_bay(bay: Bay) -> Text { "{letter_for(bay.shape)}{bay.span}" }
+
+fn write_stones(stones: [Weight]) -> Text { stones.map(write_number).join(",") }
+
+fn write_number(number: u8) -> Text { "{number}" }
 
 // What a design's moves and best score are saved under. No level's slug has a "=" in it.
 pub fn key_for(design: Design) -> Text { write(design.essence()) }
@@ -53,40 +72,72 @@ pub fn read(query: Str) -> Reading {
 }
 
 fn read_design(query: Str) -> Design {
-  plan = url.find_param(query, "plan") else ""
-  if plan == "" { fail Garble.no_plan }
-  var tiers = List<Tier>()
-  for text in plan.split('_') { tiers.push(read_tier(text, is_lowest: tiers.is_empty())) }
-  frames = url.find_param(query, "frames") else fail Garble.no_frames
   Design(
-    tiers,
-    read_number(frames, :frames, :frame_count),
+    read_plan(url.find_param(query, "plan") else ""),
+    read_number(url.find_param(query, "frames") else fail Garble.no_frames, :frames, :frame_count),
     read_stones(url.find_param(query, "stones") else ""),
     url.find_param(query, "name") else "",
   )
 }
 
-fn read_tier(text: Str, is_lowest: Bool) -> Tier {
-  if text == "" { fail Flaw.empty_tier }
-  var words = text.split('-').list(), first_column: u8 = 0
-  if words[0].strip_prefix("c") is some(column) {
-    if is_lowest { fail Flaw.ground_shift }
-    first_column = read_number(column, :first_column, :overhang)
-    _ = words.remove(0)
+fn read_plan(text: Str) -> List<Tier> {
+  if text == "" { fail Garble.no_plan }
+  if text.starts_with("c") { fail Flaw.ground_shift }
+  read_tiers(text.split('_').list())
+}
+
+fn read_tiers(texts: [Str]) -> List<Tier> {
+  claim if fails {
+    any i in 0..texts.size { read_tier(texts[i]) fails _ }
   }
 
-  var piers = List<Weight>(), bays = List<Bay>()
-  for i, word in words {
-    if i % 2 == 0 {
-      piers.push(read_number(word, :pier, :pier_weight))
-    } else {
-      bays.push(read_bay(word))
+  claim if succeeds {
+    result.size == texts.size and every i in 0..texts.size {
+      read_tier(texts[i]) returns _ and read_tier(texts[i]) == result[i]
     }
   }
 
-  if piers.size != bays.size + 1 { fail Garble.open_end }
+  var tiers = List<Tier>()
+  for text in texts { tiers.push(read_tier(text)) }
+  tiers
+}
+
+fn read_tier(text: Str) -> Tier {
+  if text == "" { fail Flaw.empty_tier }
+  rest = text.strip_prefix("c") else return read_row(0, text)
+  (column, row) = rest.cut('-')
+  first_column = read_number(column, :first_column, :overhang)
+  read_row(first_column, row else fail Garble.open_end)
+}
+
+fn read_row(first_column: u8, text: Str) -> Tier {
+  read_words(first_column, text.split('-').list())
+}
+
+fn read_words(first_column: u8, words: [Str]) -> Tier {
+  claim every tier: Tier {
+    if tier.first_column == first_column and is_read_as(words, tier) { succeeds and result == tier }
+  }
+
+  var piers = List<Weight>(), bays = List<Bay>()
+  for i in 0..words.size / 2 {
+    invariant piers.size == i and bays.size == i
+    invariant every tier: Tier {
+      if is_read_as(words, tier) {
+        every k in 0..i { piers[k] == tier.piers[k] and bays[k] == tier.bays[k] }
+      }
+    }
+
+    piers.push(read_pier(words[2 * i]))
+    bays.push(read_bay(words[2 * i + 1]))
+  }
+
+  if words.size % 2 == 0 { fail Garble.open_end }
+  piers.push(read_pier(words[words.size - 1]))
   Tier { first_column, piers, bays }
 }
+
+fn read_pier(word: Str) -> Weight { read_number(word, :pier, :pier_weight) }
 
 fn read_bay(word: Str) -> Bay {
   for shape in Shape.all {
@@ -99,10 +150,8 @@ fn read_bay(word: Str) -> Bay {
 }
 
 fn read_stones(text: Str) -> List<Weight> {
-  var stones = List<Weight>()
-  if text == "" { return stones }
-  for word in text.split(',') { stones.push(read_number(word, :stones, :stone_weight)) }
-  stones
+  if text == "" { return [] }
+  text.split(',').list().map(word => read_number(word, :stones, :stone_weight))
 }
 
 // Every limit is below 256, so a number that's too large for a byte has broken its own.
