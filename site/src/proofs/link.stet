@@ -26,15 +26,6 @@ pub proof fn a_key_is_one_bridge(a: Design, b: Design) {
 proof fn number_back(number: u8, garble: Garble, flaw: Flaw) {
   claim read_number(write_number(number), garble, flaw) returns back and back == number
   claim write_number(number).size > 0 and every c in write_number(number).bytes { '0' <= c <= '9' }
-
-  number_reads_back(number, 0)
-}
-
-proof fn bay_back(bay: Bay) {
-  claim read_bay(write_bay(bay)) returns back and back == bay
-  claim every c in write_bay(bay).bytes { c is '0'..='9' | 'p' | 'r' | 'f' }
-
-  number_back(bay.span, :bay, :span)
 }
 
 proof fn split_undoes_join(words: [[u8]], separator: u8) {
@@ -44,7 +35,6 @@ proof fn split_undoes_join(words: [[u8]], separator: u8) {
 
   if words.size == 1 { return }
   split_undoes_join(words[..words.size - 1], separator)
-  parts_join(words[..words.size - 1].join([separator]), separator, words[words.size - 1])
 }
 
 proof fn stones_back(stones: [Weight]) {
@@ -57,8 +47,6 @@ proof fn stones_back(stones: [Weight]) {
       and back == stone
       and write_number(stone).size > 0
       and not write_number(stone).has(',')
-  } by {
-    number_back(stone, :stones, :stone_weight)
   }
 
   split_undoes_join(stones.map(write_number), ',')
@@ -87,18 +75,6 @@ proof fn words_are_plain(tier: Tier) {
   }
 
   claim row_words(tier)[0].size > 0 and row_words(tier)[0][0] != 'c'
-
-  prove every weight in tier.piers {
-    write_number(weight).size > 0 and every c in write_number(weight).bytes { '0' <= c <= '9' }
-  } by {
-    number_back(weight, :pier, :pier_weight)
-  }
-
-  prove every bay in tier.bays {
-    every c in write_bay(bay).bytes { c is '0'..='9' | 'p' | 'r' | 'f' }
-  } by {
-    bay_back(bay)
-  }
 }
 
 spec fn is_read_as(words: [Str], tier: Tier) -> Bool {
@@ -117,48 +93,31 @@ proof fn words_back(tier: Tier, words: [Str]) {
 
   prove every i in 0..tier.piers.size {
     read_pier(words[2 * i]) returns back and back == tier.piers[i]
-  } by {
-    prove words[2 * i] == write_number(tier.piers[i])
-    number_back(tier.piers[i], :pier, :pier_weight)
   }
 
   prove every i in 0..tier.bays.size {
     read_bay(words[2 * i + 1]) returns back and back == tier.bays[i]
   } by {
     prove words[2 * i + 1] == write_bay(tier.bays[i])
-    bay_back(tier.bays[i])
   }
-}
-
-proof fn row_is_plain(tier: Tier) {
-  claim every c in write_row(tier).bytes { is_plain(c) and c != '_' }
-  claim write_row(tier).size > 0 and write_row(tier)[0] != 'c'
-
-  words_are_plain(tier)
-  join_adds_only_separators(row_words(tier), '-')
 }
 
 proof fn row_back(tier: Tier) {
   claim read_row(tier.first_column, write_row(tier)) returns back and back == tier
 
   words_are_plain(tier)
-  split_undoes_join(row_words(tier), '-')
   words_back(tier, write_row(tier).split('-').list())
 }
 
 proof fn tier_is_plain(tier: Tier) {
   claim every c in write_tier(tier).bytes { is_plain(c) and c != '_' }
   claim write_tier(tier).size > 0 and (write_tier(tier)[0] == 'c') == (tier.first_column != 0)
-
-  row_is_plain(tier)
-  number_back(tier.first_column, :first_column, :overhang)
 }
 
 proof fn tier_back(tier: Tier, text: Str) {
   require text == write_tier(tier)
   claim read_tier(text) returns back and back == tier
 
-  row_is_plain(tier)
   row_back(tier)
   number_back(tier.first_column, :first_column, :overhang)
 }
@@ -194,10 +153,6 @@ proof fn tiers_back(tiers: [Tier], texts: [Str]) {
   } by {
     tier_back(tiers[i], texts[i])
   }
-
-  prove if read_tiers(texts) returns back {
-    back.size == tiers.size and every i in 0..tiers.size { back[i] == tiers[i] }
-  }
 }
 
 proof fn plan_back(tiers: [Tier]) {
@@ -206,7 +161,6 @@ proof fn plan_back(tiers: [Tier]) {
   claim not read_plan(write_plan(tiers)) fails _
 
   plan_is_plain(tiers)
-  prove every tier in tiers { write_tier(tier) returns _ }
   tiers_back(tiers, write_plan(tiers).split('_').list())
 }
 
@@ -236,10 +190,6 @@ proof fn fields_join(left: [u8], right: [u8]) {
 proof fn stones_are_plain(stones: [Weight]) {
   require stones.size <= 2
   claim every c in write_stones(stones).bytes { is_plain(c) }
-
-  if stones.size > 0 { number_back(stones[0], :stones, :stone_weight) }
-  if stones.size > 1 { number_back(stones[1], :stones, :stone_weight) }
-  join_adds_only_separators(stones.map(write_number), ',')
 }
 
 proof fn fields_back(design: Design) {
@@ -258,11 +208,8 @@ proof fn fields_back(design: Design) {
   (plan, frames) = (write_plan(design.tiers), write_number(u8(design.frames)))
   (stones, name) = (write_stones(design.stones), design.name.url_coded())
   plan_is_plain(design.tiers)
-  number_back(u8(design.frames), :frames, :frame_count)
   stones_are_plain(design.stones)
   plain_decodes_to_itself(plan)
-  plain_decodes_to_itself(frames)
-  plain_decodes_to_itself(stones)
   url.decode_inverts_encode(design.name, true)
   url.form_decode_matches_strict(name)
   one_field("plan", plan, plan)
