@@ -1,5 +1,7 @@
 import test_tabs { becomes_true, css, wait }
-import ./player { detail, final_verdict, make_moves, move_count, news, open_link, verdict }
+import ./player {
+  detail, final_verdict, make_moves, move_count, news, open_link, own_bridges, verdict,
+}
 
 with test_tabs
 
@@ -54,4 +56,16 @@ test "a verdict that was on its way is never given to the next bridge" {
   tab.click(css("[data-bridge=mill-race]"))
   wait(60s)
   expect verdict(tab) == "par 3"
+}
+
+// Both stones have to go on J. That's two moves more than the search expects, so it tries too much.
+test "a design whose par isn't known keeps its best score, but earns no stars" {
+  set_time_limit(300s)
+  tab = open_link(endless.replace("stones=1,2", "stones=5,6"))
+  expect final_verdict(tab) == "too large to check"
+  make_moves(tab, "5>J 6>J yard>AB AB>BC BC>CD CD>DE DE>EF EF>FG FG>GH GH>HI HI>IJ IJ>yard")
+  expect news(tab) == "The bridge stands!" and tab.count(css(".rating")) == 0
+  expect detail(tab) == "There are no stars until its par is known."
+  expect own_bridges(tab) == ["Untitled bridge", "best 12, too large to check"]
+  expect tab.count(css(".own .rating")) == 0
 }

@@ -165,3 +165,26 @@ test "in a window of any size, the reason is in sight and each field is clear of
     expect 0.0 <= box.y + box.height / 2.0 <= tab.bounding_box(css("footer")).y
   }
 }
+
+test "the game's keys still pick a shape by its first letter" {
+  set_time_limit(120s)
+  tab = open_link("plan=12-f1-12&frames=1")
+  tab.click("Edit")
+  tab.resize(390, 800)
+  tab.press_in("Shape of arch AB", "r")
+  expect tab.texts(css(".thrust")) == ["6", "6"]
+}
+
+test "a weight that's still being typed counts when Play is tapped" {
+  set_time_limit(120s)
+  tab = open_link("office")
+  tab.resize(390, 800)
+  tab.type("Weight of pier B", "25")
+  tab.tap("Play")
+  expect tab.address() == "/?plan=12-r1-25&frames=1"
+}
+
+test "pressing things at random in the office breaks nothing" {
+  set_time_limit(300s)
+  open_link("office").run_random_steps(60)
+}
