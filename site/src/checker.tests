@@ -69,3 +69,11 @@ test "a design whose par isn't known keeps its best score, but earns no stars" {
   expect own_bridges(tab) == ["Untitled bridge", "best 12, too large to check"]
   expect tab.count(css(".own .rating")) == 0
 }
+
+test "a long verdict leaves the buttons in one row on a phone" {
+  set_time_limit(120s)
+  tab = open_link("plan=5-r1-6&frames=1")
+  tab.resize(360, 740)
+  expect final_verdict(tab) == "can't be finished" and not tab.overflows_horizontally(css("html"))
+  expect tab.bounding_box("Start over").y == tab.bounding_box("Wait").y
+}

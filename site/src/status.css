@@ -26,6 +26,7 @@ p { margin: 0; line-height: 1.3 }
 @media (max-width: 44rem) {
   .words { min-height: 6rem; font-size: 0.9rem }
   .count strong { font-size: 1.15rem }
+  footer:not(.office) .count small { contain: inline-size; white-space: normal; font-size: 0.85rem; line-height: 1.1 }
   footer { column-gap: 0.25rem }
   .buttons { gap: 0.2rem; flex-wrap: wrap }
   button { gap: 0.2rem; padding-inline: 0.55rem }
