@@ -1,6 +1,6 @@
 # Knock Out the Props
 
-A puzzle of twelve stone bridges. A wooden frame holds each arch up until its keystone drops. Knock the frame out, and the arch pushes outward on both piers. With a frame or two and a little ballast, free every arch in as few moves as you can.
+A puzzle of twelve stone bridges. A wooden frame holds each arch up until its keystone drops. Knock the frame out, and the arch pushes outward on both piers. With a frame or two and a little ballast, free every arch in as few moves as you can. Then draw your own, and share them.
 
 Drag a frame or a stone, or press it and then its new place. Tab and Enter work too. While you hold a piece, the arrows show what would happen if you put it where you're pointing, or in the yard if it can't go there. **Hint** gives the next move of a shortest finish, **Ledger** sets out every pier's load, and **Rules** has the keys. Your best scores are kept in the browser, and so are the moves made on each unfinished bridge, which Undo can still take back. Moves that you've undone or started over from are forgotten when you leave the bridge. Two tabs on the same bridge show the same game.
 
@@ -24,12 +24,12 @@ It's written in Stet, whose pages are experimental. It has only been tried in Ch
 
 ## Your own bridges
 
-- **Drawing.** Bridges opens the drawing office on a new design, or on a copy of any bridge. Its picture is the finished bridge without stones, and marks the piers that are beyond their limits. Edits can be undone, and the draft survives a reload.
-- **Limits.** A design has 1 to 3 tiers, each with at least one bay, and at most 12 arches and 9 columns. Spans are 1 to 3, and each upper bay lies within one bay of the tier below. Piers weigh 1 to 60. There are 1 or 2 frames, and up to 2 stones of 1 to 12, which may be equal. A name has up to 40 characters of any kind. An edit that would break a limit is refused, with the reason.
-- **Par.** A design's verdict is its par, "can't be finished" or "too large to check". The last is only given where over 20,000 positions can be reached without a collapse, and never depends on the clock. Hint gives up in the same way. Stars are shown only once par is known.
-- **Playing.** Any design can be played as the twelve are, and Edit leads back to the office. With equal stones, a hint says which to lift.
-- **Links.** The office and the game offer a link, such as `?plan=30-f1-40-f3-48-f1-42_c1-12-r1-12-r1-8-r1-14&frames=2&stones=2,8&name=Toll`. Tiers go from the ground up, parted by `_`. Pier weights alternate with bays, which are `p`, `r` or `f` and a span. An upper tier may begin with `c` and its first column, which is otherwise 0. Stones and name are optional, and other fields are ignored. A link that's malformed or beyond the limits says what's wrong, offers the list of bridges, and saves nothing.
-- **The list.** Playing a design, or opening its link, lists it under the twelve. Designs that differ only in name, or in the order of their stones, are one bridge, listed under the latest name given. Removing one removes its moves and its best score. Nothing done with one bridge changes another's.
+- **Drawing.** Bridges opens the drawing office on a new design, or on a copy of any bridge. Its picture is the finished bridge without stones, and marks the piers that are beyond their limits. Edits can be undone, and the draft survives a reload, though its Undo doesn't. There's one draft, which every tab shares. Opening the office on another design replaces it, as a step that Undo takes back. A bay is added at the right of its tier, and is removed with the pier on its right.
+- **Limits.** A design has 1 to 3 tiers, each with at least one bay, and at most 12 arches and 9 columns. Spans are 1 to 3, and each upper bay lies within one bay of the tier below. Piers weigh 1 to 60. There are 1 or 2 frames, and up to 2 stones of 1 to 12, which may be equal. A name has up to 40 characters of any kind, counted as Unicode code points. An edit that would break a limit is refused, with the reason.
+- **Par.** A design's verdict is its par, "can't be finished" or "too large to check". **The search gives up once it has reached over 40,000 positions without a collapse,** and never by the clock. It tells equal stones apart, so that's over 20,000 even if you don't. Hint gives up in the same way, counting from where you are. Verdicts aren't saved, so they're worked out again after a reload. Stars are shown only once par is known.
+- **Playing.** Any design can be played as the twelve are, and Edit leads back to the office. With equal stones, a hint says where the one to lift is, and marks it.
+- **Links.** The office and the game offer a design's link, such as `?plan=30-f1-40-f3-48-f1-42_c1-12-r1-12-r1-8-r1-14&frames=2&stones=2,8&name=Toll`. Tiers go from the ground up, parted by `_`. Pier weights alternate with bays, which are `p`, `r` or `f` and a span. An upper tier may begin with `c` and its first column, which is otherwise 0. Stones and name are optional, and other fields are ignored. A link that's malformed or beyond the limits says what's wrong, offers the list of bridges, and saves nothing.
+- **The list.** Playing a design, or opening its link, lists it under the twelve. Designs that differ only in name, or in the order of their stones, are one bridge, listed under the latest name given. A link with no name leaves the listed name as it was. Removing one removes its moves and its best score. If it's still open in another tab, it starts afresh there, and a move lists it again. Nothing done with one bridge changes another's.
 
 ## What's proved
 
@@ -42,6 +42,12 @@ These hold for any plan of a bridge and any position, in every call that returns
 - A move is taken exactly when the rules allow it. The piece goes where it's sent, and the other stones keep their places and weights. A frame frees the arch that it leaves, and a pier rises only beside a new frame. A new keystone takes one move for each column of its span after the first, and the others come down by a step. Nothing else changes (rules.stet, works.stet).
 - Nothing stands on a part that isn't standing, stones are only on built piers or in the yard, and no frame is lost or gained. An arch is only freed after its keystone has dropped (stage.stet, works.stet).
 - When the hints' search gives a finish, its moves are allowed, no pier gives way during them, and no finish is shorter. When it says that there's none, there is none (solver.stet).
+- The search only gives up after reaching over 40,000 different positions by the rules, with no collapse (solver.stet).
+- A verdict that's looked up for a starting position is true of that position: par is the fewest moves that finish it, and "can't be finished" means that no moves do (verdict.stet).
+- A design is accepted exactly when it's within the limits above, and no other can exist. For the limit on upper bays, that only says that its tiers could be made into a plan (design.stet).
+- The text of a design's link reads back as exactly that design, name and all. Two designs are saved under the same key exactly when they differ in no more than name and the order of their stones (proofs/link.stet).
+- Saving or removing the moves, the best score or the listed name under one key changes nothing under any other (attempts.stet, scores.stet, shelf.stet).
+- The piers that the office is given to mark are exactly those pushed by more than half of their load, with every part standing and no stones (forces.stet, works.stet).
 - Recording a score keeps the better of the old and the new, and changes no other bridge's. The stars are as the rules above give (scores.stet).
 
 ## What's only tested
@@ -51,12 +57,15 @@ model.tests is a second copy of the rules of moves and forces, which calls none 
 - That a level's tiers become the right plan, with the right weights, and with its piers lettered in the plan's order. The comparison with the model covers that.
 - That each bridge's par is the fewest moves. Both the hints' search and the model's own search have to find it.
 - That the hints' search comes to an answer. It's compared with the model's from every position of the first six bridges, and from up to 200 of each of the others.
-- Which reason is given for a refused move, and which way a part falls.
+- That a design's tiers make a plan exactly when each upper bay lies within one below, and that its verdict is asked for with its own frames and stones. Small made-up designs' verdicts are compared with the model's.
+- That each edit changes just what it names, and that made-up designs of any size can be drawn by edits.
+- That a link gets through the browser's address unharmed, and that a malformed one is refused.
+- Which reason is given for a refused move, edit or link, and which way a part falls.
 - That the sentence about a collapse's later piers names them in order, and says which were beyond their limits already. It's compared with the model for every collapse that a player can cause.
-- All that the page shows and does: the arrows, tags, sentences, stars and ledger, clicks, keys and drags, Undo, and saving scores and half-built bridges. That includes putting the search's answer into words, and showing it only for the position that was asked about.
+- All that the page shows and does: the arrows, tags, sentences, stars and ledger, clicks, keys and drags, Undo, and saving scores and half-built bridges. That includes putting the search's answer into words, and showing it only for the position that was asked about. It also includes the office, the list, showing each verdict beside its own design, and saving each bridge under its own key.
 
 The artwork was checked by eye, in still pictures. No test checks how the animations look or how the sounds sound, or that turning them off silences them.
 
 ## Stet's parts
 
-The page uses the starter's look, icons, dialog, tooltips, shortcuts, extra/data_table and extra/undo. It leaves out extra/zoomable, since dragging to pan would compete with dragging a piece, so a wide bridge scrolls sideways on a phone. It leaves out toasts, since its messages have to stay for as long as they're true.
+The page uses the starter's look, icons, dialog, tooltips, shortcuts, extra/data_table and extra/undo. It leaves out extra/zoomable, since dragging to pan would compete with dragging a piece, so a wide bridge scrolls sideways on a phone. It leaves out toasts, since its messages have to stay for as long as they're true. The office uses plain fields and not extra/data_table's grid, since piers and bays alternate and aren't rows of one kind, and a phone has its own pickers for those fields.
