@@ -34,7 +34,7 @@ view Pieces() {
         </select>
       </label>
       for index, weight in desk.draft.stones key index {
-        <div class="stone">
+        <div class="removable">
           <label>
             "Stone {index + 1}"
             <input
