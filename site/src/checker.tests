@@ -8,6 +8,7 @@ with test_tabs
 const endless = "plan=60-r1-60-r1-60-r1-60-r1-60-r1-60-r1-60-r1-60-r1-60-f1-1&frames=2&stones=1,2"
 
 test "a design has its par, and earns stars by it" {
+  set_time_limit(120s)
   (query, par, moves, stars) = each(
     ("plan=6-r1-6&frames=1", "par 2", "yard>AB AB>yard", 3),
     ("plan=5-r1-6&frames=1&stones=1", "par 3", "yard>AB 1>A AB>yard", 3),

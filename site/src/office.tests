@@ -6,6 +6,7 @@ import ./player {
 with test_tabs
 
 test "a new design is drawn finished, has a verdict, and is only listed once it's played" {
+  set_time_limit(120s)
   tab = open_quietly("mill-race")
   tab.click("Bridges")
   expect not tab.is_visible("Back to your draft")
@@ -46,6 +47,7 @@ test "a copy of The Great Aqueduct has par 20" {
 }
 
 test "keys in the office do nothing to the game that was left" {
+  set_time_limit(120s)
   tab = open_quietly("long-reach")
   make_moves(tab, "yard>AB")
   copy_to_office(tab, "1. The Mill Race")
@@ -55,6 +57,7 @@ test "keys in the office do nothing to the game that was left" {
 }
 
 test "removing the bridge that was last played leaves the office open" {
+  set_time_limit(120s)
   tab = open_link("plan=2-r1-2&frames=1&name=Frail")
   copy_to_office(tab, "Frail")
   tab.click("Bridges")

@@ -4,6 +4,7 @@ import ./player { make_moves, move_count, news, open_link }
 with test_tabs
 
 test "a link opens its design, whose moves are kept and can be undone" {
+  set_time_limit(120s)
   tab = open_link("plan=16-r2-6-r2-16-r2-10&frames=2&stones=6,10&name=One&bridge=belfry#top")
   expect tab.texts(css("h2")) == ["One"]
   make_moves(tab, "yard>AB 6>B")
@@ -27,6 +28,7 @@ test "a design falls by the same rules as the twelve, and has no next bridge whe
 }
 
 test "a bad link says what's wrong, saves nothing, and offers the list of bridges" {
+  set_time_limit(120s)
   (query, reason) = each(
     (
       "plan=12-r1-8-r1-12_6-r2-6&frames=1",

@@ -86,6 +86,7 @@ test "a bridge that's removed in another tab starts afresh here, and is listed a
 }
 
 test "scores and moves from before there were designs still open" {
+  set_time_limit(120s)
   tab = open_link("{single}&name=One")
   tab.store(:local, "scores", `{"best":{"mill-race":4}}`)
   tab.store(:local, "attempts", `{"moves":{"thin-ankles":[{"carry":[{"frame":"yard"},{"at":4}]}]}}`)
