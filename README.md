@@ -30,6 +30,11 @@ It's written in Stet, whose pages are experimental. It has only been tried in Ch
 - **Playing.** Any design can be played as the twelve are, and Edit leads back to the office. With equal stones, a hint says where the one to lift is, and marks it.
 - **Links.** The office and the game offer a design's link, such as `?plan=30-f1-40-f3-48-f1-42_c1-12-r1-12-r1-8-r1-14&frames=2&stones=2,8&name=Toll`. Tiers go from the ground up, parted by `_`. Pier weights alternate with bays, which are `p`, `r` or `f` and a span. An upper tier may begin with `c` and its first column, which is otherwise 0. Stones and name are optional, and other fields are ignored. A link that's malformed or beyond the limits says what's wrong, offers the list of bridges, and saves nothing.
 - **The list.** Playing a design, or opening its link, lists it under the twelve. Designs that differ only in name, or in the order of their stones, are one bridge, listed under the latest name given. A link with no name leaves the listed name as it was. Removing one removes its moves and its best score. If it's still open in another tab, it starts afresh there, and a move lists it again. Nothing done with one bridge changes another's.
+- **Tuning.** A draft *continues* a bridge once Edit is pressed in that bridge's game, or once it's played as that bridge. That lasts through edits, Undo, Redo, a reload and Back to your draft, and every tab shares it. New design and Edit a copy start a draft that continues nothing, even if it looks just like the last. A draft that was replaced, and that Undo or Redo brings back, continues nothing either.
+- **Replacing.** If the draft has become a different bridge, and has exactly the name that the one it continues is listed under, Play puts it in that one's place. Two designs with no name have the same name. If it's listed already it keeps its own place, and the old version still leaves. Nothing else replaces a bridge. The old version keeps its moves and its best score, and its link lists it again, as does a move in a tab where it's still open.
+- **The warning.** The office's bar says beforehand which bridge Play replaces, and counts a number that's still being typed. Play takes no other off the list, even if another tab has just changed it.
+
+Tuning can land on a bridge that's listed under another name. That one then takes the draft's name, as the latest given, and the next round replaces it. A draft with no name gives none, so there the bridge keeps its name and the next round keeps both. That round adds a tile, but only in place of the one that the round before took away.
 
 ## What's proved
 
