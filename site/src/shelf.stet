@@ -22,6 +22,51 @@ pub fn Shelf.forget(edit self, key: Str) {
   @names.retain((listed, _) => listed != key)
 }
 
+// Whether a bridge with this key and name would take the place of the one that it was drawn from.
+pub fn Shelf.gives_way(self, earlier: Str, key: Str, name: Str) -> Bool {
+  earlier != key and @names.get(earlier) == name
+}
+
+// Lists a new version of the bridge that's under `earlier`.
+pub fn Shelf.add_version(edit self, earlier: Str, key: Str, name: Str) {
+  spec before = old @names
+  spec is_replaced = earlier != key and before.has(earlier) and before[earlier] == name
+  claim @names.get(key) == if name == "" { before.get(key) else "" } else { name }
+  claim @names.keys()
+    == if is_replaced and before.has(key) {
+      before.keys().filter(listed => listed != earlier)
+    } else if is_replaced {
+      before.keys().map(listed => if listed == earlier { key } else { listed })
+    } else if before.has(key) {
+      before.keys()
+    } else {
+      before.keys() + [key]
+    }
+
+  // No other bridge is lost or renamed, and nor is the earlier one if it has another name.
+  claim every other: Text {
+    other == key or (other == earlier and is_replaced) or @names.get(other) == before.get(other)
+  }
+
+  // Tuning under one name never makes the list longer.
+  claim if before.get(earlier) == name { @names.size <= before.size }
+
+  if @gives_way(earlier, key, name) {
+    if @names.has(key) { @forget(earlier) } else { @rekey(earlier, key) }
+  }
+
+  @add(key, name)
+}
+
+fn Shelf.rekey(edit self, from: Str, to: Str) {
+  var names = Map<Text, Text>()
+  for listed, name in @names {
+    names[if listed == from { to } else { listed }] = name
+  }
+
+  @names = names
+}
+
 // They're read as links are, so an entry that's damaged is left out and costs no other.
 pub fn Shelf.designs(self) -> List<Design> {
   var designs = List<Design>()

@@ -105,3 +105,45 @@ test "a damaged entry is left out of the list, and the others stay" {
 
   expect shelf.designs().map(design => link.write(design)) == ["{single}&name=a%26b"]
 }
+
+fn entries(shelf: Shelf) -> Text { shelf.names.map((key, name) => "{key}:{name}").join(" ") }
+
+test "a new version takes the place of one with its name, unless it has a place of its own" {
+  (earlier, key, name, expected) = each(
+    ("a", "x", "Ford", "x:Ford b: c:Weir"),
+    ("b", "x", "", "a:Ford x: c:Weir"),
+    ("a", "c", "Ford", "b: c:Ford"),
+    ("c", "a", "Weir", "a:Weir b:"),
+    ("b", "c", "", "a:Ford c:Weir"),
+    ("a", "a", "Ford", "a:Ford b: c:Weir"),
+    ("a", "x", "ford", "a:Ford b: c:Weir x:ford"),
+    ("a", "x", "", "a:Ford b: c:Weir x:"),
+    ("b", "x", " ", "a:Ford b: c:Weir x: "),
+    ("gone", "x", "", "a:Ford b: c:Weir x:"),
+  )
+  var shelf = Shelf { names: Map.of_pairs([("a", "Ford"), ("b", ""), ("c", "Weir")]) }
+  shelf.add_version(earlier, key, name)
+  expect entries(shelf) == expected
+}
+
+type Slot = Int where 0 <= it <= 5
+
+test "no number of rounds under one name leaves the list longer than it began" (
+  others: List<(Slot, Bool)>,
+  first: Slot,
+  versions: List<Slot>,
+) {
+  name = each("", "Ford")
+  var shelf = Shelf {}, earlier = first
+  for (slot, is_named) in others {
+    shelf.add("{slot}", if is_named { "Weir" } else { name })
+  }
+
+  shelf.names["{first}"] = name
+  size = copy shelf.names.size
+  for version in versions {
+    shelf.add_version("{earlier}", "{version}", name)
+    expect shelf.names.size <= size and shelf.names.has("{version}")
+    earlier = version
+  }
+}
