@@ -71,7 +71,7 @@ view GameScreen() {
     </hgroup>
     if session.bridge is :drawn(design) {
       <div class="design-tools">
-        <button on.click={screens.draw(design)}><Icon name={icons.pencil}/>"Edit"</button>
+        <button on.click={screens.revise(design)}><Icon name={icons.pencil}/>"Edit"</button>
         <Share design={design}/>
       </div>
     }
@@ -116,6 +116,10 @@ view OpenSheet() {
       }
       on.draw={
         screens.draw(value)
+        close_sheet()
+      }
+      on.resume={
+        screens.resume_draft()
         close_sheet()
       }
       on.close={close_sheet()}

@@ -5,6 +5,7 @@ import ./design { Design, Flaw }
 import ./edits { Edit, edited, new_design }
 import ./forces { forces_in }
 import ./link
+import ./session
 import ./works { Works }
 
 // It's saved as its link, so it's held to the same limits when it's read.
@@ -16,7 +17,22 @@ pub live draft = if link.read(@saved.value) is :design(design) { design } else {
 pub live finished = Works.finished(@draft.plan())
 pub live forces = forces_in(@finished)
 
-pub var history = undo.History<Design>.new()
+// The key of the bridge that the draft continues, which is empty if there's none.
+live continued = storage.slot("continues", "")
+
+// The key of the listed bridge that Play would replace.
+pub live replaced: Text? = if session.gives_way(@continued.value, @draft) {
+  @continued.value
+} else {
+  none
+}
+
+// Drafts are numbered as they're begun, so that Undo can tell an edit from a change of draft.
+data Version { design: Design, number: Int }
+var number = 0
+var last_number = 0
+
+pub var history = undo.History<Version>.new()
 
 // Why the last edit did nothing.
 pub var refusal: Flaw? = none
@@ -25,10 +41,21 @@ pub var refusal: Flaw? = none
 var is_naming = false
 
 // Taking another design is a step like any other, so Undo brings the old draft back.
-pub fn open(design: Design) {
-  if @has_draft and design != @draft { @history.record(@draft) }
-  save(design)
+pub fn begin(design: Design) {
+  if @has_draft and design != @draft { @history.record(version()) }
+  @last_number += 1
+  restore(Version { design, number: @last_number })
 }
+
+// If this design is the draft already, its earlier edits go on counting as the same draft's.
+pub fn revise(design: Design) {
+  if design == @draft { resume() } else { begin(design) }
+  continue_from(design)
+}
+
+pub fn resume() { save(@draft) }
+
+pub fn continue_from(design: Design) { @continued.set(link.key_for(design)) }
 
 pub fn apply(change: Edit) {
   next = edited(@draft, change) catch flaw {
@@ -37,21 +64,29 @@ pub fn apply(change: Edit) {
   }
 
   if next == @draft { return }
-  if not (@is_naming and change is :rename(_)) { @history.record(@draft) }
+  if not (@is_naming and change is :rename(_)) { @history.record(version()) }
   save(next)
   @is_naming = change is :rename(_)
 }
 
 pub fn take_back() {
-  var design = copy @draft
-  @history.undo(edit design)
-  save(design)
+  var step = version()
+  @history.undo(edit step)
+  restore(step)
 }
 
 pub fn replay() {
-  var design = copy @draft
-  @history.redo(edit design)
-  save(design)
+  var step = version()
+  @history.redo(edit step)
+  restore(step)
+}
+
+fn version() -> Version { Version { design: @draft, number: @number } }
+
+fn restore(step: Version) {
+  if step.number != @number { @continued.set("") }
+  @number = step.number
+  save(step.design)
 }
 
 fn save(design: Design) {

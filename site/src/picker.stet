@@ -16,14 +16,14 @@ import ./screens
 import ./session
 import ./words { verdict_label }
 
-pub view Picker(on.choose: Bridge, on.draw: Design, on.close) {
+pub view Picker(on.choose: Bridge, on.draw: Design, on.resume, on.close) {
   <Panel title="Bridges" on.close={on.close()}>
     <div class="row office">
       <button on.click={on.draw(new_design())}>
         <Icon name={icons.drafting_compass}/>"New design"
       </button>
       if desk.has_draft {
-        <button on.click={on.draw(desk.draft)}>"Back to your draft"</button>
+        <button on.click={on.resume()}>"Back to your draft"</button>
       }
     </div>
     <ol>

@@ -36,8 +36,29 @@ pub fn play(bridge: Bridge) {
   router.replace(bridge.address())
 }
 
+// Only the bridge that the office has warned of can go, whatever another tab has saved since.
+pub fn play_draft() {
+  if desk.replaced is some(earlier) { session.shelve_version(earlier, desk.draft) }
+  desk.continue_from(desk.draft)
+  play(:drawn(desk.draft))
+}
+
 pub fn draw(design: Design) {
-  desk.open(design)
+  desk.begin(design)
+  show_office()
+}
+
+pub fn revise(design: Design) {
+  desk.revise(design)
+  show_office()
+}
+
+pub fn resume_draft() {
+  desk.resume()
+  show_office()
+}
+
+fn show_office() {
   @screen = :office
   router.replace("?office")
 }

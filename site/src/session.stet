@@ -6,10 +6,12 @@ import ./attempts { Attempts, moves_to_keep, resume }
 import ./bridge { Bridge }
 import ./checker { verdict_for }
 import ./collapse { collapse_of }
+import ./design { Design }
 import ./game { Game }
 import ./hand
 import ./layout { Layout }
 import ./levels { levels }
+import ./link
 import ./scores { Scores }
 import ./screens
 import ./shelf { Shelf }
@@ -53,6 +55,15 @@ fn shelve() {
   @shelf.change(it => it.add(key, name))
 }
 
+pub fn gives_way(earlier: Str, design: Design) -> Bool {
+  @shelf.value.gives_way(earlier, link.key_for(design), design.name)
+}
+
+// The earlier version keeps its moves and its best score, for when its link is opened again.
+pub fn shelve_version(earlier: Str, design: Design) {
+  @shelf.change(it => it.add_version(earlier, link.key_for(design), design.name))
+}
+
 pub fn forget(key: Str) {
   @attempts.change(it => it.forget(key))
   @saved.change(it => it.forget(key))
@@ -70,7 +81,7 @@ fn take_step(step: fn()) {
   (key, moves) = (@bridge.key(), moves_to_keep(@game))
   @attempts.change(it => it.keep(key, moves))
 
-  // Another tab may have removed this bridge, and no moves are kept for one that isn't listed.
+  // Another tab may have removed or replaced this bridge, and one that's being played is listed.
   @shelf.read_again()
   if not @shelf.value.names.has(key) { shelve() }
 }

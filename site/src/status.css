@@ -39,6 +39,8 @@ p { margin: 0; line-height: 1.3 }
 /* The office's bar lies over its fields, and stays in sight since it says why an edit is refused. */
 .office { position: sticky; border-top: 1px solid var(--border) }
 .office .words { min-height: 0 }
+.warning { overflow-wrap: anywhere }
+.warning bdi { font-weight: 600; white-space: pre-wrap }
 .office .count span { font-size: 0.8rem; color: var(--muted-foreground) }
 .office .count small { font: 700 1.15rem/1.1 var(--font-heading); color: inherit }
 

@@ -41,11 +41,18 @@ pub view OfficeBar() {
           {words.assess(desk.finished)}
         }
       </p>
+      <p class="warning" role="status">
+        if desk.replaced is not none {
+          "Play replaces "
+          <bdi>{desk.draft.title()}</bdi>
+          " in your bridges. Rename it to keep both."
+        }
+      </p>
     </div>
     <div class="buttons">
       <CommandButton command={:undo}><Icon name={icons.undo_2}/></CommandButton>
       <CommandButton command={:redo}><Icon name={icons.redo_2}/></CommandButton>
-      <button class="primary" on.click={screens.play(:drawn(desk.draft))}>"Play"</button>
+      <button class="primary" on.click={screens.play_draft()}>"Play"</button>
     </div>
   </footer>
 }
