@@ -1,9 +1,10 @@
 // The fields and buttons that change the draft. None is disabled at a limit, so that trying it
 // gives the reason.
+import browser
 import icons { Icon }
 import ./desk
 import ./drafting { Bay, Tier }
-import ./edits { TierEdit }
+import ./edits { Edit, TierEdit }
 import ./plan { Shape }
 
 pub view Controls() {
@@ -23,6 +24,12 @@ pub view Controls() {
   <div><AddButton label="Add a tier" on.press={desk.apply(:add_tier)}>"Add a tier"</AddButton></div>
 }
 
+// A number field's label listens for this, since a handler of its own would put its text back.
+fn foresee(event: TextEvent, edit_for: fn(Int) -> Edit) {
+  field = browser.event_of(event.handle)?.target?.as<HTMLInputElement>()
+  desk.foresee(field?.value.to_int().map(typed => edit_for(typed)))
+}
+
 view Pieces() {
   <fieldset tabindex="-1">
     <legend>"In the yard"</legend>
@@ -35,7 +42,7 @@ view Pieces() {
       </label>
       for index, weight in desk.draft.stones key index {
         <div class="removable">
-          <label>
+          <label on.input={foresee(event, typed => :set_stone(index, typed))}>
             "Stone {index + 1}"
             <input
               type="number"
@@ -69,7 +76,7 @@ view TierFields(index: Size, tier: Tier, on.revise: TierEdit) {
     </legend>
     if index > 0 {
       <div class="line">
-        <label>
+        <label on.input={foresee(event, typed => :change_tier(index, :set_first_column(typed)))}>
           "First column"
           <input
             type="number"
@@ -85,7 +92,7 @@ view TierFields(index: Size, tier: Tier, on.revise: TierEdit) {
     for i, weight in tier.piers key i {
       letter = @letters.get(i) else continue
       <div class="line">
-        <label>
+        <label on.input={foresee(event, typed => :change_tier(index, :set_pier(i, typed)))}>
           "Pier {letter}"
           <input
             type="number"

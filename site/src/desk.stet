@@ -20,8 +20,12 @@ pub live forces = forces_in(@finished)
 // The key of the bridge that the draft continues, which is empty if there's none.
 live continued = storage.slot("continues", "")
 
+// What the draft will be once the number that's being typed is entered. Pressing Play enters it,
+// and by then it's too late for a warning.
+var foreseen: Design? = none
+
 // The key of the listed bridge that Play would replace.
-pub live replaced: Text? = if session.gives_way(@continued.value, @draft) {
+pub live replaced: Text? = if session.gives_way(@continued.value, @foreseen else @draft) {
   @continued.value
 } else {
   none
@@ -69,6 +73,13 @@ pub fn apply(change: Edit) {
   @is_naming = change is :rename(_)
 }
 
+// It's given none for text that isn't a number. That leaves the draft alone, as a refused edit
+// does.
+pub fn foresee(change: Edit?) {
+  @foreseen = none
+  @foreseen = edited(@draft, change else return) catch _ { return }
+}
+
 pub fn take_back() {
   var step = version()
   @history.undo(edit step)
@@ -91,11 +102,11 @@ fn restore(step: Version) {
 
 fn save(design: Design) {
   @saved.set(link.write(design))
-  (@refusal, @is_naming) = (none, false)
+  (@refusal, @is_naming, @foreseen) = (none, false, none)
 }
 
 // Otherwise Undo here would erase what was drawn there.
 fn follow_other_tab() {
   @history.clear()
-  (@refusal, @is_naming) = (none, false)
+  (@refusal, @is_naming, @foreseen) = (none, false, none)
 }

@@ -145,3 +145,45 @@ test "a bridge that has been removed isn't replaced" {
   tab.click("Play")
   expect listed(tab) == "Plank, par 2, Ford, par 5"
 }
+
+test "on a phone, the warning counts a number that's still being typed when Play is tapped" {
+  set_time_limit(120s)
+  (field, text, played) = each(
+    ("Weight of pier B", "25", "plan=9-r2-25_9-p1-9&frames=1&stones=4"),
+    ("Stone 1", "12", "plan=9-r2-9_9-p1-9&frames=1&stones=12"),
+    ("First column of tier 2", "1", "plan=9-r2-9_c1-9-p1-9&frames=1&stones=4"),
+  )
+  tab = open_link("plan=9-r2-9_9-p1-9&frames=1&stones=4&name=Ford")
+  tab.resize(390, 800)
+  tab.tap("Edit")
+  tab.type(field, text)
+  expect tab.is_visible(replaces_ford) and tab.value(field) == text and tab.is_disabled("Undo")
+  tab.tap("Play")
+  expect tab.address() == "/?{played}&name=Ford" and own_bridges(tab).size == 2
+}
+
+// The window is wide, since on a phone Stet's notice about a fraction lands on Play.
+test "whatever is left in a field, Play replaces a bridge exactly when it has said so" {
+  set_time_limit(300s)
+  (entered, text, played) = each(
+    (2, "61", 2),
+    (2, "6.5", 2),
+    (2, "06", 6),
+    (2, "6.0", 2),
+    (2, "1e1", 2),
+    (2, "+6", 6),
+    (6, "2", 2),
+    (6, "2.5", 6),
+    (6, "61", 6),
+    (6, "", 6),
+  )
+  tab = open_link(ford)
+  tab.resize(1280, 800)
+  tab.click("Edit")
+  enter(tab, "Weight of pier B", entered)
+  tab.type("Weight of pier B", text)
+  expect warning(tab) == if played == 2 { "" } else { replaces_ford }
+  tab.click("Play")
+  expect tab.address() == "/?plan=12-r1-{played}-r1-8-r1-2&frames=1&stones=4&name=Ford"
+  expect own_bridges(tab).size == 2
+}
