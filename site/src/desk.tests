@@ -1,5 +1,5 @@
 import test_tabs { BrowserTab, css }
-import ./player { copy_to_office, enter, open_link, own_bridges }
+import ./player { copy_to_office, enter, make_moves, news, open_link, own_bridges }
 
 with test_tabs
 
@@ -186,4 +186,112 @@ test "whatever is left in a field, Play replaces a bridge exactly when it has sa
   tab.click("Play")
   expect tab.address() == "/?plan=12-r1-{played}-r1-8-r1-2&frames=1&stones=4&name=Ford"
   expect own_bridges(tab).size == 2
+}
+
+test "Undo, Redo and Back to your draft keep a draft's bridge, and a link replaces nothing" {
+  set_time_limit(120s)
+  tab = tune_ford()
+  tab.click("Undo")
+  expect warning(tab) == ""
+  tab.click("Redo")
+  expect warning(tab) == replaces_ford
+  tab.visit("/?{tab.value("Link").cut('?').1 else panic("the link has no query")}")
+  expect own_bridges(tab) == ["Ford", "par 6", "Ford", "par 5"]
+  tab.click("Back to your draft")
+  expect warning(tab) == replaces_ford
+}
+
+test "a copy that's just like the draft is another draft all the same" {
+  set_time_limit(120s)
+  tab = tune_ford()
+  tab.click("Play")
+  copy_to_office(tab, "Ford")
+  if each(true, false) {
+    enter(tab, "Weight of pier D", 6)
+  } else {
+    for target in ["Play", "Edit", "Undo"] { tab.click(target) }
+  }
+
+  expect warning(tab) == ""
+  tab.click("Play")
+  expect own_bridges(tab).size == 4
+}
+
+test "Edit sets unplayed edits aside, and then neither Undo nor Redo brings back what continues" {
+  set_time_limit(120s)
+  tab = tune_ford()
+  edit_first_listed(tab)
+  enter(tab, "Weight of pier D", 6)
+  expect warning(tab) == replaces_ford
+  for _ in 0..2 { tab.click("Undo") }
+  expect tab.value("Weight of pier B") == "6" and warning(tab) == ""
+  for _ in 0..2 { tab.click("Redo") }
+  expect tab.value("Weight of pier D") == "6" and warning(tab) == ""
+}
+
+test "a replaced version keeps its best score for when it's listed again" {
+  set_time_limit(120s)
+  tab = open_link(plank)
+  make_moves(tab, "yard>AB AB>yard")
+  tab.click("Edit")
+  enter(tab, "Weight of pier A", 7)
+  tab.click("Play")
+  expect listed(tab) == "Plank, par 2"
+  tab.visit("/?{plank}")
+  expect listed(tab) == "Plank, par 2, Plank, best 2, par 2"
+}
+
+test "two tabs give the same warning, and Play in each replaces once" {
+  set_time_limit(120s)
+  (here, there) = (tune_ford(), open_link("office"))
+  expect warning(there) == replaces_ford
+  there.click("Play")
+  expect warning(here) == "" and here.is_enabled("Undo")
+  enter(here, "Weight of pier D", 6)
+  here.click("Play")
+  expect listed(there) == "Ford, par 4"
+}
+
+test "a tab that has missed a change to the list takes off nothing that it hasn't named" {
+  set_time_limit(120s)
+  (heard, missed, said) = each(("Ford", "Weir", replaces_ford), ("Weir", "Ford", ""))
+  tab = tune_ford()
+  for name in [heard, missed] {
+    list = `{"names":{"plan=12-r1-2-r1-8-r1-2&frames=1&stones=4":"NAME"}}`.replace("NAME", name)
+    tab.store(:local, "designs", list, is_heard: name == heard)
+  }
+
+  expect warning(tab) == said
+  tab.click("Play")
+  expect listed(tab) == "{missed}, par 6, Ford, par 5"
+}
+
+test "a draft that was saved before drafts continued anything opens, and replaces nothing" {
+  set_time_limit(120s)
+  tab = open_link(ford)
+  tab.store(:local, "draft", `"plan=12-r1-6-r1-8-r1-2&frames=1&stones=4&name=Ford"`)
+  tab.visit("/?office")
+  expect warning(tab) == ""
+  tab.click("Play")
+  expect listed(tab) == "Ford, par 6, Ford, par 5"
+}
+
+test "in a window of any size, the warning is in sight with the longest name and a refusal" {
+  set_time_limit(300s)
+  (width, height) = each((1280, 641), (360, 640), (740, 360))
+  name = "W".repeat(40)
+  tab = open_link("plan=9-r2-9&frames=2&stones=12,12&name={name}")
+  tab.resize(width, height)
+  for target in ["Edit", "Add a bay to tier 1", "Add a stone"] { tab.tap(target) }
+  expect news(tab) == "That can't be done. A design has at most 2 stones."
+  expect warning(tab) == "Play replaces {name} in your bridges. Rename it to keep both."
+  expect not tab.overflows_horizontally(css("html, footer"))
+  box = tab.bounding_box(css("footer .warning"))
+  expect box.y >= 0.0 and box.y + box.height <= F64(height)
+  tab.focus("Name")
+  while not tab.is_focused("Add a tier") {
+    tab.press("tab")
+    field = tab.bounding_box(css("main :focus"))
+    expect 0.0 <= field.y + field.height / 2.0 <= tab.bounding_box(css("footer")).y
+  }
 }
