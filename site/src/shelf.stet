@@ -1,4 +1,4 @@
-// The player's own bridges, in the order in which they were first opened.
+// The player's own bridges, in the order in which they, or the versions they replaced, were listed.
 import json { Json }
 import ./design { Design }
 import ./link
@@ -11,12 +11,15 @@ pub Shelf is Json
 pub fn Shelf.add(edit self, key: Str, name: Str) {
   claim @names.get(key) == if name == "" { (old @names).get(key) else "" } else { name }
   claim every other: Text { other == key or @names.get(other) == (old @names).get(other) }
+  claim @names.keys()
+    == if (old @names).has(key) { (old @names).keys() } else { (old @names).keys() + [key] }
 
   if name != "" or not @names.has(key) { @names[key] = name }
 }
 
 pub fn Shelf.forget(edit self, key: Str) {
   claim not @names.has(key)
+  claim @names.keys() == (old @names).keys().filter(listed => listed != key)
   claim every other: Text { other == key or @names.get(other) == (old @names).get(other) }
 
   @names.retain((listed, _) => listed != key)
@@ -48,6 +51,9 @@ pub fn Shelf.add_version(edit self, earlier: Str, key: Str, name: Str) {
     other == key or (other == earlier and is_replaced) or @names.get(other) == before.get(other)
   }
 
+  // The office warns by `gives_way`, so it warns exactly when a bridge would leave.
+  claim old @gives_way(earlier, key, name) == (before.has(earlier) and not @names.has(earlier))
+
   // Tuning under one name never makes the list longer.
   claim if before.get(earlier) == name { @names.size <= before.size }
 
@@ -59,6 +65,13 @@ pub fn Shelf.add_version(edit self, earlier: Str, key: Str, name: Str) {
 }
 
 fn Shelf.rekey(edit self, from: Str, to: Str) {
+  proved require @names.has(from) and not @names.has(to)
+  claim @names.keys() == (old @names).keys().map(key => if key == from { to } else { key })
+  claim @names.get(to) == (old @names).get(from) and not @names.has(from)
+  claim every other: Text {
+    other == from or other == to or @names.get(other) == (old @names).get(other)
+  }
+
   var names = Map<Text, Text>()
   for listed, name in @names {
     names[if listed == from { to } else { listed }] = name
