@@ -11,6 +11,10 @@ Drag a frame or a stone, or press it and then its new place. Tab and Enter work 
 
 It's written in Stet, whose pages are experimental. It has only been tried in Chromium.
 
+## An open question
+
+What should happen when tuning lands on a bridge that's listed under another name? For now it takes the draft's name, as the latest given, so the next round replaces it, with the usual warning. A draft with no name gives none, so there the bridge keeps its name and the next round keeps both. That round adds a tile, but only in place of the one that the round before took away.
+
 ## The rules
 
 - A move carries one frame or one stone, or waits for a keystone. A keystone drops at once in a bay that's one column wide, and takes one more move for each further column. Until then its frame has to stay. An arch weighs 12 for each column.
@@ -29,12 +33,10 @@ It's written in Stet, whose pages are experimental. It has only been tried in Ch
 - **Par.** A design's verdict is its par, "can't be finished" or "too large to check". **The search gives up once it has reached over 40,000 positions without a collapse,** and never by the clock. It tells equal stones apart, so that's over 20,000 even if you don't. Hint gives up in the same way, counting from where you are. Verdicts aren't saved, so they're worked out again after a reload. Stars are shown only once par is known.
 - **Playing.** Any design can be played as the twelve are, and Edit leads back to the office. With equal stones, a hint says where the one to lift is, and marks it.
 - **Links.** The office and the game offer a design's link, such as `?plan=30-f1-40-f3-48-f1-42_c1-12-r1-12-r1-8-r1-14&frames=2&stones=2,8&name=Toll`. Tiers go from the ground up, parted by `_`. Pier weights alternate with bays, which are `p`, `r` or `f` and a span. An upper tier may begin with `c` and its first column, which is otherwise 0. Stones and name are optional, and other fields are ignored. A link that's malformed or beyond the limits says what's wrong, offers the list of bridges, and saves nothing.
-- **The list.** Playing a design, or opening its link, lists it under the twelve. Designs that differ only in name, or in the order of their stones, are one bridge, listed under the latest name given. A link with no name leaves the listed name as it was. Removing one removes its moves and its best score. If it's still open in another tab, it starts afresh there, and a move lists it again. Nothing done with one bridge changes another's.
+- **The list.** Playing a design, or opening its link, lists it under the twelve. Designs that differ only in name, or in the order of their stones, are one bridge, listed under the latest name given. A link with no name leaves the listed name as it was. Removing one removes its moves and its best score. If it's still open in another tab, it starts afresh there, and a move lists it again. Nothing done with one bridge changes another's moves or best score.
 - **Tuning.** A draft *continues* a bridge once Edit is pressed in that bridge's game, or once it's played as that bridge. That lasts through edits, Undo, Redo, a reload and Back to your draft, and every tab shares it. New design and Edit a copy start a draft that continues nothing, even if it looks just like the last. A draft that was replaced, and that Undo or Redo brings back, continues nothing either.
-- **Replacing.** If the draft has become a different bridge, and has exactly the name that the one it continues is listed under, Play puts it in that one's place. Two designs with no name have the same name. If it's listed already it keeps its own place, and the old version still leaves. Nothing else replaces a bridge. The old version keeps its moves and its best score, and its link lists it again, as does a move in a tab where it's still open.
+- **Replacing.** If the draft has become a different bridge, and has exactly the name that the one it continues is listed under, Play puts it in that one's place. Two designs with no name have the same name. If it's listed already it keeps its own place, and the old version leaves all the same. Nothing else replaces a bridge. The old version keeps its moves and its best score, and its link lists it again, as does a move in a tab where it's still open.
 - **The warning.** The office's bar says beforehand which bridge Play replaces, and counts a number that's still being typed. Play takes no other off the list, even if another tab has just changed it.
-
-Tuning can land on a bridge that's listed under another name. That one then takes the draft's name, as the latest given, and the next round replaces it. A draft with no name gives none, so there the bridge keeps its name and the next round keeps both. That round adds a tile, but only in place of the one that the round before took away.
 
 ## What's proved
 
@@ -52,6 +54,7 @@ These hold for any plan of a bridge and any position, in every call that returns
 - A design is accepted exactly when it's within the limits above, and no other can exist. For the limit on upper bays, that only says that its tiers could be made into a plan (design.stet).
 - The text of a design's link reads back as exactly that design, name and all. Two designs are saved under the same key exactly when they differ in no more than name and the order of their stones (proofs/link.stet).
 - Saving or removing the moves, the best score or the listed name under one key changes nothing under any other (attempts.stet, scores.stet, shelf.stet).
+- When the list is given a new version of a bridge, the old one leaves exactly if it's a different bridge that's listed under the same name, and that's exactly when the rule behind the warning says so. The new one takes its place, or keeps its own. No other is lost, moved or renamed, and if the old one was listed under that name, the list gets no longer (shelf.stet). Which bridge a draft continues is only tested.
 - The piers that the office is given to mark are exactly those pushed by more than half of their load, with every part standing and no stones (forces.stet, works.stet).
 - Recording a score keeps the better of the old and the new, and changes no other bridge's. The stars are as the rules above give (scores.stet).
 
@@ -64,6 +67,7 @@ model.tests is a second copy of the rules of moves and forces, which calls none 
 - That the hints' search comes to an answer. It's compared with the model's from every position of the first six bridges, and from up to 200 of each of the others.
 - That a design's tiers make a plan exactly when each upper bay lies within one below, and that its verdict is asked for with its own frames and stones. Small made-up designs' verdicts are compared with the model's.
 - That each edit changes just what it names, and that made-up designs of any size can be drawn by edits.
+- Which bridge a draft continues, that the warning is in sight before Play is pressed, and that nothing but Play replaces a bridge.
 - That a link gets through the browser's address unharmed, and that a malformed one is refused.
 - Which reason is given for a refused move, edit or link, and which way a part falls.
 - That the sentence about a collapse's later piers names them in order, and says which were beyond their limits already. It's compared with the model for every collapse that a player can cause.
