@@ -40,23 +40,35 @@ What should happen when tuning lands on a bridge that's listed under another nam
 
 ## What's proved
 
-These hold for any plan of a bridge and any position, in every call that returns. The files are in site/src.
+These hold for any bridge and any position, unless the code panics or never answers. They're about the rules and not the page: what's shown, and what reaches the browser's storage, are only tested. So is turning a bridge's tiers into its *plan*, the lettered piers and arches that the rules work on. The files are in site/src.
 
-- The load that reaches the ground through piers and frames equals the weight of all the masonry and the placed stones. Each part's load and unbalanced thrust are exactly what the rules above give (forces.stet, loads.stet, thrust.stet).
-- A game is lost exactly when a standing pier is pushed by more than half of its load. A collapse's first pier is the one that's furthest beyond its limit, as rounded down, or in a tie the one that comes first in the plan (forces.stet, game.stet, collapse.stet).
-- A built part falls exactly when it gave way or lost its base or one of its piers, and a stone falls exactly when its pier does. Each later pier is picked by the same rule from what's left, and each part is recorded as falling with the pier that brought it down. A collapse always ends, and only when every pier that's left holds (works.stet, collapse.stet).
+**Forces and collapses**
+
+- All the weight of the masonry and the placed stones reaches the ground, through piers and frames (forces.stet, loads.stet).
+- Each part's load and unbalanced thrust are what the rules above give. Where two piers stand on one arch, what's proved is that opposite thrusts cancel there, and only the rest goes on to a pier (forces.stet, thrust.stet).
+- A game is lost exactly when a standing pier is pushed by more than half of its load. The first to give way is the one furthest beyond its limit, or in a tie the earlier in the plan (forces.stet, game.stet, collapse.stet).
+- A part falls exactly when it gives way or loses something that it stands on, and a stone falls exactly when its pier does. Each later pier is picked by the same rule from what's left, and each fall is put down to the pier that caused it. A collapse always ends, and only when every pier that's left holds (works.stet, collapse.stet).
+
+**Moves and scores**
+
 - A game starts with only its lowest piers built, and is won exactly when every part stands free and no pier fails. Each move is recorded once, in order, and none is taken after the end (works.stet, game.stet).
-- A move is taken exactly when the rules allow it. The piece goes where it's sent, and the other stones keep their places and weights. A frame frees the arch that it leaves, and a pier rises only beside a new frame. A new keystone takes one move for each column of its span after the first, and the others come down by a step. Nothing else changes (rules.stet, works.stet).
+- A move is taken exactly when the rules allow it. The piece goes where it's sent, a frame frees the arch that it leaves, and a pier rises only beside a new frame. A new keystone takes one move for each column of its span after the first, and the others come down by a step. Nothing else changes (rules.stet, works.stet).
 - Nothing stands on a part that isn't standing, stones are only on built piers or in the yard, and no frame is lost or gained. An arch is only freed after its keystone has dropped (stage.stet, works.stet).
-- When the hints' search gives a finish, its moves are allowed, no pier gives way during them, and no finish is shorter. When it says that there's none, there is none (solver.stet).
-- The search only gives up after reaching over 40,000 different positions by the rules, with no collapse (solver.stet).
-- A verdict that's looked up for a starting position is true of that position: par is the fewest moves that finish it, and "can't be finished" means that no moves do (verdict.stet).
-- A design is accepted exactly when it's within the limits above, and no other can exist. For the limit on upper bays, that only says that its tiers could be made into a plan (design.stet).
-- The text of a design's link reads back as exactly that design, name and all. Two designs are saved under the same key exactly when they differ in no more than name and the order of their stones (proofs/link.stet).
-- Saving or removing the moves, the best score or the listed name under one key changes nothing under any other (attempts.stet, scores.stet, shelf.stet).
-- When the list is given a new version of a bridge, the old one leaves exactly if it's a different bridge that's listed under the same name, and that's exactly when the rule behind the warning says so. The new one takes its place, or keeps its own. No other is lost, moved or renamed, and if the old one was listed under that name, the list gets no longer (shelf.stet). Which bridge a draft continues is only tested.
-- The piers that the office is given to mark are exactly those pushed by more than half of their load, with every part standing and no stones (forces.stet, works.stet).
-- Recording a score keeps the better of the old and the new, and changes no other bridge's. The stars are as the rules above give (scores.stet).
+- Recording a score keeps the better of the old and the new. The stars for a score and a par are as the rules above give (scores.stet).
+
+**Hints and par**
+
+- A finish that Hint finds is allowed and safe, and none is shorter. When it finds that there's no finish, there is none (solver.stet).
+- A design's par is the fewest moves that finish it, and "can't be finished" means that no moves do (verdict.stet). The twelve bridges' pars are written in by hand, and only tested.
+- The search gives up only after reaching over 40,000 positions without a collapse (solver.stet).
+
+**Your own bridges**
+
+- A design is accepted exactly when it's within the limits above. One limit is only tested: that each upper bay lies within one bay below (design.stet).
+- The piers that the office finds beyond their limits are exactly those pushed by more than half of their load, in the finished bridge without stones (forces.stet, works.stet).
+- The text of a design's link reads back as exactly that design, name and all. Two designs count as one bridge exactly when they differ in no more than name and the order of their stones (proofs/link.stet).
+- Saving or removing one bridge's moves, best score or listed name changes no other's (attempts.stet, scores.stet, shelf.stet).
+- A new version takes the old one off the list exactly when it's a different bridge with the same name, and the warning goes by that same rule. The list then gets no longer. The new version takes the old one's place, unless it's listed already. In that case it keeps its own place and takes the draft's name, if there is one, **even if it was listed under another.** No third bridge is lost, moved or renamed (shelf.stet). Which bridge counts as the old version is only tested.
 
 ## What's only tested
 
