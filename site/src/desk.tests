@@ -1,5 +1,5 @@
 import test_tabs { BrowserTab, css }
-import ./player { copy_to_office, enter, make_moves, news, open_link, own_bridges }
+import ./player { copy_to_office, enter, make_moves, news, open_link, own_bridges, press }
 
 with test_tabs
 
@@ -294,4 +294,42 @@ test "in a window of any size, the warning is in sight with the longest name and
     field = tab.bounding_box(css("main :focus"))
     expect 0.0 <= field.y + field.height / 2.0 <= tab.bounding_box(css("footer")).y
   }
+}
+
+test "a press of Play that enters a refused number gives the reason, and the next press plays" {
+  set_time_limit(120s)
+  is_by_finger = each(true, false)
+  tab = tune_ford()
+  tab.resize(390, 800)
+  tab.type("Stone 1", "15")
+  press(tab, "Play", is_by_finger)
+  expect tab.address() == "/?office" and tab.value("Stone 1") == "4"
+  expect news(tab) == "That can't be done. A stone weighs 1 to 12."
+  expect listed(tab) == "Ford, par 6"
+  press(tab, "Play", is_by_finger)
+  expect tab.address() == "/?plan=12-r1-6-r1-8-r1-2&frames=1&stones=4&name=Ford"
+  expect listed(tab) == "Ford, par 5"
+}
+
+test "Play plays at once if its number is taken, or if the refusal came before the press" {
+  set_time_limit(120s)
+  (text, key, stone) = each(("5", "", 5), ("15", "enter", 4), ("15", "tab", 4))
+  tab = tune_ford()
+  tab.resize(390, 800)
+  tab.type("Stone 1", text)
+  if key != "" { tab.press(key) }
+  if key == "tab" { tab.press_in("Play", "enter") } else { tab.tap("Play") }
+  expect tab.address() == "/?plan=12-r1-6-r1-8-r1-2&frames=1&stones={stone}&name=Ford"
+}
+
+test "a button that enters a refused number does its job, and the reason stays until the next edit" {
+  set_time_limit(120s)
+  tab = open_link(ford)
+  tab.click("Edit")
+  tab.type("Weight of pier D", "70")
+  tab.click("Add a stone")
+  expect tab.value("Stone 2") == "4" and tab.value("Weight of pier D") == "2"
+  expect news(tab) == "That can't be done. A pier weighs 1 to 60."
+  enter(tab, "Weight of pier B", 6)
+  expect news(tab).starts_with("Finished")
 }

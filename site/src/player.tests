@@ -82,3 +82,7 @@ pub fn enter(tab: BrowserTab, field: Str, number: Int) {
   tab.type(field, "{number}")
   tab.press("enter")
 }
+
+pub fn press(tab: BrowserTab, target: Str, is_by_finger: Bool) {
+  if is_by_finger { tab.tap(target) } else { tab.click(target) }
+}
