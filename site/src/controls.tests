@@ -1,7 +1,7 @@
 import test_tabs { BrowserTab, css, wait }
 import ./player {
   copy_to_office, enter, final_verdict, make_moves, move_count, news, open_link, open_quietly,
-  verdict,
+  press, verdict,
 }
 
 with test_tabs
@@ -187,4 +187,80 @@ test "a weight that's still being typed counts when Play is tapped" {
 test "pressing things at random in the office breaks nothing" {
   set_time_limit(300s)
   open_link("office").run_random_steps(60)
+}
+
+const two_tiers = "plan=9-r2-9-r1-9_9-p1-9&frames=1&stones=4,5"
+
+// Each button in the office, and the draft that it makes of `two_tiers` when it has done its job.
+const jobs: List<(Text, Text)> = [
+  ("Bridges", two_tiers),
+  ("Rules", two_tiers),
+  ("Turn sound on", two_tiers),
+  ("Copy link", two_tiers),
+  ("Remove stone 1", "plan=9-r2-9-r1-9_9-p1-9&frames=1&stones=5"),
+  ("Remove stone 2", "plan=9-r2-9-r1-9_9-p1-9&frames=1&stones=4"),
+  ("Add a stone", two_tiers),
+  ("Remove arch AB", "plan=9-r1-9_9-p1-9&frames=1&stones=4,5"),
+  ("Remove arch BC", "plan=9-r2-9_9-p1-9&frames=1&stones=4,5"),
+  ("Add a bay to tier 1", "plan=9-r2-9-r1-9-r1-12_9-p1-9&frames=1&stones=4,5"),
+  ("Remove tier 1", "plan=9-p1-9&frames=1&stones=4,5"),
+  ("Remove arch DE", two_tiers),
+  ("Add a bay to tier 2", "plan=9-r2-9-r1-9_9-p1-9-r1-12&frames=1&stones=4,5"),
+  ("Remove tier 2", "plan=9-r2-9-r1-9&frames=1&stones=4,5"),
+  ("Add a tier", "plan=9-r2-9-r1-9_9-p1-9_12-r1-12&frames=1&stones=4,5"),
+  ("Undo", "plan=7-r2-9-r1-9_9-p1-9&frames=1&stones=4,5"),
+  ("Redo", "plan=8-r2-9-r1-9_9-p1-9&frames=1&stones=4,5"),
+  ("Play", two_tiers),
+]
+
+const refused_numbers: List<(Text, Text, Text)> = [
+  ("Stone 2", "13", "A stone weighs 1 to 12."),
+  ("Weight of pier B", "0", "A pier weighs 1 to 60."),
+  ("First column of tier 2", "3", "Each upper bay has to lie within one bay of the tier below."),
+  ("Weight of pier E", "-300", "A pier weighs 1 to 60."),
+]
+
+// Pointing fails if anything, such as a dialog, lies over the reason.
+fn expect_in_sight(tab: BrowserTab, reason: Str) {
+  shown = css(if tab.count(css("dialog")) > 0 { "dialog .danger" } else { ".news .danger" })
+  expect tab.has_text(shown, reason)
+  tab.point_at(shown, 4.0, 8.0)
+}
+
+test "whichever button enters a refused number, it does its job and leaves the reason in sight" {
+  set_time_limit(600s)
+  (width, is_by_finger) = each((390, true), (1280, false))
+  tab = open_link("office")
+  tab.resize(width, 800)
+  for index, (button, draft) in jobs {
+    (field, text, reason) = refused_numbers[index % refused_numbers.size]
+    tab.store(:local, "draft", "\"{two_tiers}\"")
+    tab.reload()
+    expect tab.count(css("button")) == jobs.size
+    for weight in [7, 9, 8] { enter(tab, "Weight of pier A", weight) }
+    tab.click("Undo")
+    tab.type(field, text)
+    press(tab, button, is_by_finger)
+    expect_in_sight(tab, reason)
+    if tab.count(css("dialog")) > 0 { tab.click("Close") }
+    expect tab.value("Link").ends_with("?{draft}") and tab.stored(:local, "designs") is none
+    expect_in_sight(tab, reason)
+    enter(tab, "Weight of pier A", 60)
+    expect news(tab).starts_with("Finished")
+    if button == "Turn sound on" { tab.click("Turn sound off") }
+  }
+}
+
+test "a whole number that's too long to read is refused as any other beyond its limit is" {
+  set_time_limit(120s)
+  (index, sign) = each((0, "-"), (1, ""), (2, ""))
+  (field, _, reason) = refused_numbers[index]
+  tab = open_link(two_tiers)
+  tab.resize(1280, 800)
+  tab.click("Edit")
+  before = tab.value(field)
+  tab.type(field, sign + "9".repeat(20))
+  tab.click("Play")
+  expect_in_sight(tab, reason)
+  expect tab.value(field) == before
 }
