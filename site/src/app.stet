@@ -40,7 +40,11 @@ view Page() {
 
   <div
     class="game"
-    on.keydown={if @listener.press(event, keyboard) is some(command) { perform(command) }}
+    on.pointerdown={desk.mark_read()}
+    on.keydown={
+      if not event.repeat { desk.mark_read() }
+      if @listener.press(event, keyboard) is some(command) { perform(command) }
+    }
   >
     <header class="top">
       <h1>"Knock Out the Props"</h1>

@@ -24,10 +24,32 @@ pub view Controls() {
   <div><AddButton label="Add a tier" on.press={desk.apply(:add_tier)}>"Add a tier"</AddButton></div>
 }
 
-// A number field's label listens for this, since a handler of its own would put its text back.
-fn foresee(event: TextEvent, edit_for: fn(Int) -> Edit) {
-  field = browser.event_of(event.handle)?.target?.as<HTMLInputElement>()
-  desk.foresee(field?.value.to_int().map(typed => edit_for(typed)))
+// The label listens too, since the field's own handler would put its text back at each key, and
+// isn't told of a number that's too long for an Int.
+view NumberField(caption: Str, label: Str, number: Int, edit_for: fn(Int) -> Edit) {
+  var typed = ""
+
+  <label
+    on.input={
+      @typed = browser.event_of(event.handle)?.target?.as<HTMLInputElement>()?.value else ""
+      desk.foresee(@typed.to_int().map(it => edit_for(it)))
+    }
+    on.change={if is_too_long(@typed) { desk.enter_number(edit_for(Int.max_value())) }}
+  >
+    {caption}
+    <input
+      type="number"
+      inputmode="numeric"
+      aria-label={label}
+      value={number}
+      on.change={desk.enter_number(edit_for(value))}
+    />
+  </label>
+}
+
+fn is_too_long(typed: Str) -> Bool {
+  digits = typed.strip_prefix("-") else typed
+  digits != "" and digits.bytes.all(byte => byte.is_digit()) and typed.to_int() is none
 }
 
 view Pieces() {
@@ -42,15 +64,12 @@ view Pieces() {
       </label>
       for index, weight in desk.draft.stones key index {
         <div class="removable">
-          <label on.input={foresee(event, typed => :set_stone(index, typed))}>
-            "Stone {index + 1}"
-            <input
-              type="number"
-              inputmode="numeric"
-              value={Int(weight)}
-              on.change={desk.apply(:set_stone(index, value))}
-            />
-          </label>
+          <NumberField
+            caption="Stone {index + 1}"
+            label="Stone {index + 1}"
+            number={Int(weight)}
+            edit_for={typed => :set_stone(index, typed)}
+          />
           <RemoveButton
             label="Remove stone {index + 1}"
             on.press={desk.apply(:remove_stone(index))}
@@ -76,32 +95,24 @@ view TierFields(index: Size, tier: Tier, on.revise: TierEdit) {
     </legend>
     if index > 0 {
       <div class="line">
-        <label on.input={foresee(event, typed => :change_tier(index, :set_first_column(typed)))}>
-          "First column"
-          <input
-            type="number"
-            inputmode="numeric"
-            aria-label="First column of tier {index + 1}"
-            value={Int(tier.first_column)}
-            on.change={on.revise(:set_first_column(value))}
-          />
-        </label>
+        <NumberField
+          caption="First column"
+          label="First column of tier {index + 1}"
+          number={Int(tier.first_column)}
+          edit_for={typed => :change_tier(index, :set_first_column(typed))}
+        />
         <small>"Pier A stands at column 0."</small>
       </div>
     }
     for i, weight in tier.piers key i {
       letter = @letters.get(i) else continue
       <div class="line">
-        <label on.input={foresee(event, typed => :change_tier(index, :set_pier(i, typed)))}>
-          "Pier {letter}"
-          <input
-            type="number"
-            inputmode="numeric"
-            aria-label="Weight of pier {letter}"
-            value={Int(weight)}
-            on.change={on.revise(:set_pier(i, value))}
-          />
-        </label>
+        <NumberField
+          caption="Pier {letter}"
+          label="Weight of pier {letter}"
+          number={Int(weight)}
+          edit_for={typed => :change_tier(index, :set_pier(i, typed))}
+        />
         if tier.bays.get(i) is some(bay) and @letters.get(i + 1) is some(next) {
           <BayFields index={i} bay={bay} name="{letter}{next}" on.revise={on.revise(value)}/>
         }

@@ -38,8 +38,12 @@ var last_number = 0
 
 pub var history = undo.History<Version>.new()
 
-// Why the last edit did nothing.
-pub var refusal: Flaw? = none
+// Why the last press did less than it was asked to. It may have entered a number and made an edit.
+pub var refusals = List<Flaw>()
+
+// Pressing a button enters the number that's being typed. This is why that was refused, from then
+// until the button acts, by when nobody has had time to read it.
+pub var unread: Flaw? = none
 
 // A name is saved at each key, but is undone all at once.
 var is_naming = false
@@ -61,9 +65,21 @@ pub fn resume() { save(@draft) }
 
 pub fn continue_from(design: Design) { @continued.set(link.key_for(design)) }
 
+pub fn mark_read() { @unread = none }
+
+pub fn enter_number(change: Edit) {
+  _ = edited(@draft, change) catch flaw {
+    (@refusals, @unread) = ([flaw], flaw)
+    return
+  }
+
+  apply(change)
+}
+
 pub fn apply(change: Edit) {
   next = edited(@draft, change) catch flaw {
-    @refusal = flaw
+    drop_read_refusals()
+    if not @refusals.has(flaw) { @refusals.push(flaw) }
     return
   }
 
@@ -102,11 +118,17 @@ fn restore(step: Version) {
 
 fn save(design: Design) {
   @saved.set(link.write(design))
-  (@refusal, @is_naming, @foreseen) = (none, false, none)
+  drop_read_refusals()
+  (@is_naming, @foreseen) = (false, none)
+}
+
+fn drop_read_refusals() {
+  @refusals = if @unread.take() is some(flaw) { [flaw] } else { [] }
 }
 
 // Otherwise Undo here would erase what was drawn there.
 fn follow_other_tab() {
   @history.clear()
-  (@refusal, @is_naming, @foreseen) = (none, false, none)
+  drop_read_refusals()
+  (@is_naming, @foreseen) = (false, none)
 }

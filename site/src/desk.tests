@@ -184,6 +184,11 @@ test "whatever is left in a field, Play replaces a bridge exactly when it has sa
   tab.type("Weight of pier B", text)
   expect warning(tab) == if played == 2 { "" } else { replaces_ford }
   tab.click("Play")
+  if text == "61" {
+    expect news(tab) == "That can't be done. A pier weighs 1 to 60."
+    tab.click("Play")
+  }
+
   expect tab.address() == "/?plan=12-r1-{played}-r1-8-r1-2&frames=1&stones=4&name=Ford"
   expect own_bridges(tab).size == 2
 }

@@ -38,6 +38,8 @@ pub fn play(bridge: Bridge) {
 
 // Only the bridge that the office has warned of can go, whatever another tab has saved since.
 pub fn play_draft() {
+  // If this press has entered a number that was refused, the office stays to say why.
+  if desk.unread is not none { return desk.mark_read() }
   if desk.replaced is some(earlier) { session.shelve_version(earlier, desk.draft) }
   desk.continue_from(desk.draft)
   play(:drawn(desk.draft))
@@ -54,6 +56,7 @@ pub fn revise(design: Design) {
 }
 
 pub fn resume_draft() {
+  if @screen is :office { return }
   desk.resume()
   show_office()
 }

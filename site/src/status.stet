@@ -35,8 +35,8 @@ pub view OfficeBar() {
     </p>
     <div class="words">
       <p class="news" role="status">
-        if desk.refusal is some(flaw) {
-          <span class="danger">"That can't be done. {flaw.message}"</span>
+        if not desk.refusals.is_empty() {
+          <span class="danger">{words.refuse(desk.refusals)}</span>
         } else {
           {words.assess(desk.finished)}
         }

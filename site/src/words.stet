@@ -1,5 +1,6 @@
 // What the page says about a bridge.
 import ./collapse { Collapse }
+import ./design { Flaw }
 import ./forces { Forces, first_to_give_way, forces_in, overpowered_piers }
 import ./hints { Hint }
 import ./plan { PartId }
@@ -128,6 +129,10 @@ pub fn assess(finished: Works) -> Text {
     else =>
       "Finished and without stones, {tags.size} piers are beyond their limits: {tags.join(", ")}."
   }
+}
+
+pub fn refuse(flaws: [Flaw]) -> Text {
+  "That can't be done. {flaws.map(flaw => flaw.message).join(" ")}"
 }
 
 pub fn verdict_label(verdict: Verdict?) -> Text {
