@@ -338,3 +338,30 @@ test "a button that enters a refused number does its job, and the reason stays u
   enter(tab, "Weight of pier B", 6)
   expect news(tab).starts_with("Finished")
 }
+
+test "a name can be cleared, and the bridge is then tuned under none" {
+  set_time_limit(120s)
+  tab = open_link(ford)
+  tab.click("Edit")
+  tab.type("Name", "")
+  expect warning(tab) == ""
+  tab.click("Play")
+  expect listed(tab) == "Untitled bridge, par 6"
+  tab.reload()
+  expect listed(tab) == "Untitled bridge, par 6"
+  tab.click("Edit")
+  enter(tab, "Weight of pier B", 6)
+  tab.click("Play")
+  expect listed(tab) == "Untitled bridge, par 5"
+}
+
+test "a link with no name opens a listed bridge under its name, which Edit keeps" {
+  set_time_limit(120s)
+  tab = open_links([ford, ford.replace("&name=Ford", "")])
+  expect tab.texts(css("h2")) == ["Ford"] and listed(tab) == "Ford, par 6"
+  tab.click("Edit")
+  expect tab.value("Name") == "Ford"
+  enter(tab, "Weight of pier B", 6)
+  tab.click("Play")
+  expect listed(tab) == "Ford, par 5"
+}
