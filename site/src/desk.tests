@@ -365,3 +365,34 @@ test "a link with no name opens a listed bridge under its name, which Edit keeps
   tab.click("Play")
   expect listed(tab) == "Ford, par 5"
 }
+
+// The bridge is listed under one name, and is then given another, or none, in each possible way.
+test "however a bridge got its name, its game and its tile agree, and a round adds no tile" {
+  set_time_limit(300s)
+  (first, given) = each(("Weir", ""), ("", "Ford"), ("Weir", " "))
+  way = each("link", "Edit", "tuning")
+  tab = open_link("plan=7-r1-6&frames=1&name={first}")
+  if way == "Edit" {
+    tab.click("Edit")
+    tab.type("Name", given)
+  } else {
+    tab.visit(
+      "/?plan={if way == "link" { 7 } else { 6 }}-r1-6&frames=1&name={given.percent_encode()}"
+    )
+  }
+
+  if way == "tuning" {
+    tab.click("Edit")
+    enter(tab, "Weight of pier A", 7)
+  }
+
+  if way != "link" { tab.click("Play") }
+  name = if way == "link" and given == "" { first } else { given }
+  title = if name.is_blank() { "Untitled bridge" } else { name }
+  expect tab.texts(css("h2")) == [title] and listed(tab) == "{title}, par 2"
+  tab.click("Edit")
+  expect tab.value("Name") == name
+  enter(tab, "Weight of pier A", 8)
+  tab.click("Play")
+  expect listed(tab) == "{title}, par 2"
+}

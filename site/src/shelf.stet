@@ -34,7 +34,7 @@ pub fn Shelf.gives_way(self, earlier: Str, key: Str, name: Str) -> Bool {
 pub fn Shelf.add_version(edit self, earlier: Str, key: Str, name: Str) {
   spec before = old @names
   spec is_replaced = earlier != key and before.has(earlier) and before[earlier] == name
-  claim @names.get(key) == if name == "" { before.get(key) else "" } else { name }
+  claim @names.get(key) == name
   claim @names.keys()
     == if is_replaced and before.has(key) {
       before.keys().filter(listed => listed != earlier)
