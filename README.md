@@ -34,7 +34,7 @@ What should happen when tuning lands on a bridge that's listed under another nam
 - **Par.** A design's verdict is its par, "can't be finished" or "too large to check". **The search gives up once it has reached over 40,000 positions without a collapse,** and never by the clock. It tells equal stones apart, so that's over 20,000 even if you don't. Hint gives up in the same way, counting from where you are. Verdicts aren't saved, so they're worked out again after a reload. Stars are shown only once par is known.
 - **Playing.** Any design can be played as the twelve are, and Edit leads back to the office. With equal stones, a hint says where the one to lift is, and marks it.
 - **Links.** The office and the game offer a design's link, such as `?plan=30-f1-40-f3-48-f1-42_c1-12-r1-12-r1-8-r1-14&frames=2&stones=2,8&name=Toll`. Tiers go from the ground up, parted by `_`. Pier weights alternate with bays, which are `p`, `r` or `f` and a span. An upper tier may begin with `c` and its first column, which is otherwise 0. Stones and name are optional, and other fields are ignored. A link that's malformed or beyond the limits says what's wrong, offers the list of bridges, and saves nothing.
-- **The list.** Playing a design, or opening its link, lists it under the twelve. Designs that differ only in name, or in the order of their stones, are one bridge, listed under the latest name given. A link with no name leaves the listed name as it was. Removing one removes its moves and its best score. If it's still open in another tab, it starts afresh there, and a move lists it again. Nothing done with one bridge changes another's moves or best score.
+- **The list.** Playing a design, or opening its link, lists it under the twelve. Designs that differ only in name, or in the order of their stones, are one bridge, listed under the latest name given. Play gives the draft's name, even an empty one. A link with no name leaves the listed name as it was, and opens the bridge under it. Removing one removes its moves and its best score. If it's still open in another tab, it starts afresh there, and a move lists it again. Nothing done with one bridge changes another's moves or best score.
 - **Tuning.** A draft *continues* a bridge once Edit is pressed in that bridge's game, or once it's played as that bridge. That lasts through edits, Undo, Redo, a reload and Back to your draft, and every tab shares it. New design and Edit a copy start a draft that continues nothing, even if it looks just like the last. A draft that was replaced, and that Undo or Redo brings back, continues nothing either.
 - **Replacing.** If the draft has become a different bridge, and has exactly the name that the one it continues is listed under, Play puts it in that one's place. Two designs with no name have the same name. If it's listed already it keeps its own place, and the old version leaves all the same. Nothing else replaces a bridge. The old version keeps its moves and its best score, and its link lists it again, as does a move in a tab where it's still open.
 - **The warning.** The office's bar says beforehand which bridge Play replaces, and counts a number that's still being typed. Play takes no other off the list, even if another tab has just changed it.
@@ -69,7 +69,7 @@ These hold for any bridge and any position, unless the code panics or never answ
 - The piers that the office finds beyond their limits are exactly those pushed by more than half of their load, in the finished bridge without stones (forces.stet, works.stet).
 - The text of a design's link reads back as exactly that design, name and all. Two designs count as one bridge exactly when they differ in no more than name and the order of their stones (proofs/link.stet).
 - Saving or removing one bridge's moves, best score or listed name changes no other's (attempts.stet, scores.stet, shelf.stet).
-- A new version takes the old one off the list exactly when it's a different bridge with the same name, and the warning goes by that same rule. The list then gets no longer. The new version takes the old one's place, unless it's listed already. In that case it keeps its own place and takes the draft's name, if there is one, **even if it was listed under another.** No third bridge is lost, moved or renamed (shelf.stet). Which bridge counts as the old version is only tested.
+- A new version takes the old one off the list exactly when it's a different bridge with the same name, and the warning goes by that same rule. The list then gets no longer. The new version takes the old one's place, unless it's listed already, in which case it keeps its own. Either way it has the draft's name, even an empty one, so the next version under that name adds no tile. No third bridge is lost, moved or renamed (shelf.stet). Which bridge counts as the old version is only tested.
 
 ## What's only tested
 

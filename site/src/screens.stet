@@ -40,7 +40,7 @@ pub fn play(bridge: Bridge) {
 pub fn play_draft() {
   // If this press has entered a number that was refused, the office stays to say why.
   if desk.unread is not none { return desk.mark_read() }
-  if desk.replaced is some(earlier) { session.shelve_version(earlier, desk.draft) }
+  session.shelve_version(desk.replaced else "", desk.draft)
   desk.continue_from(desk.draft)
   play(:drawn(desk.draft))
 }

@@ -7,6 +7,7 @@ import ./bridge { Bridge }
 import ./checker { verdict_for }
 import ./collapse { collapse_of }
 import ./design { Design }
+import ./edits { edited }
 import ./game { Game }
 import ./hand
 import ./layout { Layout }
@@ -37,10 +38,17 @@ pub live is_building = @outcome is :building
 
 // The address may name a bridge. Otherwise it's the first that hasn't been finished.
 fn opening_bridge() -> Bridge {
-  if screens.linked() is some(:design(design)) { return :drawn(design) }
+  if screens.linked() is some(:design(design)) { return :drawn(with_listed_name(design)) }
   slug = router.query("bridge")
   if levels.find_where(listed => listed.slug == slug) is some(index) { return :level(index) }
   first_unfinished()
+}
+
+// A link with no name is for the bridge as it's listed.
+fn with_listed_name(design: Design) -> Design {
+  if design.name != "" { return design }
+  listed = @designs.first_where(it => it.essence() == design.essence()) else return design
+  edited(design, :rename(listed.name)) catch _ { panic("a listed name is too long") }
 }
 
 pub fn first_unfinished() -> Bridge {

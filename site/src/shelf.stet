@@ -30,7 +30,7 @@ pub fn Shelf.gives_way(self, earlier: Str, key: Str, name: Str) -> Bool {
   earlier != key and @names.get(earlier) == name
 }
 
-// Lists a new version of the bridge that's under `earlier`.
+// Lists a new version of the bridge that's under `earlier`. Here an empty name counts as a name.
 pub fn Shelf.add_version(edit self, earlier: Str, key: Str, name: Str) {
   spec before = old @names
   spec is_replaced = earlier != key and before.has(earlier) and before[earlier] == name
@@ -61,7 +61,7 @@ pub fn Shelf.add_version(edit self, earlier: Str, key: Str, name: Str) {
     if @names.has(key) { @forget(earlier) } else { @rekey(earlier, key) }
   }
 
-  @add(key, name)
+  @names[key] = name
 }
 
 fn Shelf.rekey(edit self, from: Str, to: Str) {

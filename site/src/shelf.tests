@@ -36,6 +36,12 @@ test "a link with no name leaves the name that was last given" {
   expect own_bridges(tab) == ["One", "par 2"]
 }
 
+test "a link with no name keeps its own order of stones under the listed name" {
+  tab = open_link("{mortar}&stones=6,10&name=One")
+  tab.visit("/?{mortar}&stones=10,6")
+  expect tab.value("Link").ends_with("?{mortar}&stones=10,6&name=One")
+}
+
 test "each listed design has its own picture, verdict and best, and opens from the list" {
   set_time_limit(120s)
   tab = open_link("{single}&name=Stands")
@@ -114,7 +120,8 @@ test "a new version takes the place of one with its name, unless it has a place 
     ("b", "x", "", "a:Ford x: c:Weir"),
     ("a", "c", "Ford", "b: c:Ford"),
     ("c", "a", "Weir", "a:Weir b:"),
-    ("b", "c", "", "a:Ford c:Weir"),
+    ("b", "c", "", "a:Ford c:"),
+    ("a", "a", "", "a: b: c:Weir"),
     ("a", "a", "Ford", "a:Ford b: c:Weir"),
     ("a", "x", "ford", "a:Ford b: c:Weir x:ford"),
     ("a", "x", "", "a:Ford b: c:Weir x:"),
