@@ -11,10 +11,6 @@ Drag a frame or a stone, or press it and then its new place. Tab and Enter work 
 
 It's written in Stet, whose pages are experimental. It has only been tried in Chromium.
 
-## An open question
-
-What should happen when tuning lands on a bridge that's listed under another name? For now it takes the draft's name, as the latest given, so the next round replaces it, with the usual warning. A draft with no name gives none, so there the bridge keeps its name and the next round keeps both. That round adds a tile, but only in place of the one that the round before took away.
-
 ## The rules
 
 - A move carries one frame or one stone, or waits for a keystone. A keystone drops at once in a bay that's one column wide, and takes one more move for each further column. Until then its frame has to stay. An arch weighs 12 for each column.
@@ -37,7 +33,8 @@ What should happen when tuning lands on a bridge that's listed under another nam
 - **The list.** Playing a design, or opening its link, lists it under the twelve. Designs that differ only in name, or in the order of their stones, are one bridge, listed under the latest name given. Play gives the draft's name, even an empty one. A link with no name leaves the listed name as it was, and opens the bridge under it. Removing one removes its moves and its best score. If it's still open in another tab, it starts afresh there, and a move lists it again. Nothing done with one bridge changes another's moves or best score.
 - **Tuning.** A draft *continues* a bridge once Edit is pressed in that bridge's game, or once it's played as that bridge. That lasts through edits, Undo, Redo, a reload and Back to your draft, and every tab shares it. New design and Edit a copy start a draft that continues nothing, even if it looks just like the last. A draft that was replaced, and that Undo or Redo brings back, continues nothing either.
 - **Replacing.** If the draft has become a different bridge, and has exactly the name that the one it continues is listed under, Play puts it in that one's place. Two designs with no name have the same name. If it's listed already it keeps its own place, and the old version leaves all the same. Nothing else replaces a bridge. The old version keeps its moves and its best score, and its link lists it again, as does a move in a tab where it's still open.
-- **The warning.** The office's bar says beforehand which bridge Play replaces, and counts a number that's still being typed. Play takes no other off the list, even if another tab has just changed it.
+- **Renaming.** A listed bridge that a draft lands on takes the draft's name, or loses its own if the draft has none. No name reads as Untitled bridge.
+- **The warnings.** The office's bar says beforehand which bridge Play replaces, and which it renames, unless that's the one that the draft continues. Both count a number that's still being typed. Play takes no other off the list, even if another tab has just changed it. If that change means a rename that the bar hasn't told of, the press stays in the office and tells of it.
 
 ## What's proved
 
@@ -69,7 +66,7 @@ These hold for any bridge and any position, unless the code panics or never answ
 - The piers that the office finds beyond their limits are exactly those pushed by more than half of their load, in the finished bridge without stones (forces.stet, works.stet).
 - The text of a design's link reads back as exactly that design, name and all. Two designs count as one bridge exactly when they differ in no more than name and the order of their stones (proofs/link.stet).
 - Saving or removing one bridge's moves, best score or listed name changes no other's (attempts.stet, scores.stet, shelf.stet).
-- A new version takes the old one off the list exactly when it's a different bridge with the same name, and the warning goes by that same rule. The list then gets no longer. The new version takes the old one's place, unless it's listed already, in which case it keeps its own. Either way it has the draft's name, even an empty one, so the next version under that name adds no tile. No third bridge is lost, moved or renamed (shelf.stet). Which bridge counts as the old version is only tested.
+- A new version takes the old one off the list exactly when it's a different bridge with the same name, and the warning goes by that same rule. The list then gets no longer. The new version takes the old one's place, unless it's listed already, in which case it keeps its own. Either way it has the draft's name, even an empty one, so the next version under that name adds no tile. No third bridge is lost, moved or renamed. The rule for the other warning gives a name exactly when a bridge other than the old version is renamed, and it's that bridge's (shelf.stet). Which bridge counts as the old version is only tested.
 
 ## What's only tested
 
@@ -80,7 +77,7 @@ model.tests is a second copy of the rules of moves and forces, which calls none 
 - That the hints' search comes to an answer. It's compared with the model's from every position of the first six bridges, and from up to 200 of each of the others.
 - That a design's tiers make a plan exactly when each upper bay lies within one below, and that its verdict is asked for with its own frames and stones. Small made-up designs' verdicts are compared with the model's.
 - That each edit changes just what it names, and that made-up designs of any size can be drawn by edits.
-- Which bridge a draft continues, that the warning is in sight before Play is pressed, and that nothing but Play replaces a bridge.
+- Which bridge a draft continues, that the warnings are in sight before Play is pressed, that a link with no name opens under the listed one, and that nothing but Play replaces a bridge.
 - That a link gets through the browser's address unharmed, and that a malformed one is refused.
 - Which reason is given for a refused move, edit or link, that no button hides a refused number's reason, and which way a part falls.
 - That the sentence about a collapse's later piers names them in order, and says which were beyond their limits already. It's compared with the model for every collapse that a player can cause.

@@ -11,3 +11,8 @@ fieldset :is(input, select) { width: 100%; min-width: 0 }
 
 /* The status bar lies over the bottom of the window, and would hide what Tab has reached. */
 input, select, button { scroll-margin-bottom: 12rem }
+
+/* On a phone, two warnings with long names make it much taller. */
+@media (max-width: 44rem) {
+  input, select, button { scroll-margin-bottom: clamp(12rem, 50dvh, 20rem) }
+}

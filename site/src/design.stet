@@ -92,6 +92,8 @@ pub fn Design.plan(self) -> Plan {
 // A move names a stone by its index, so their order mustn't depend on how they were listed.
 pub fn Design.start(self) -> Works { Works(@plan(), @frames, @essence().stones) }
 
-pub fn Design.title(self) -> Text {
-  if @name.is_blank() { "Untitled bridge" } else { @name }
+pub fn Design.title(self) -> Text { title_for(@name) }
+
+pub fn title_for(name: Str) -> Text {
+  if name.is_blank() { "Untitled bridge" } else { name }
 }

@@ -31,6 +31,9 @@ pub live replaced: Text? = if session.gives_way(@continued.value, @foreseen else
   none
 }
 
+// The present name of another listed bridge, which Play would give the draft's.
+pub live renamed = session.lost_name(@continued.value, @foreseen else @draft)
+
 // Drafts are numbered as they're begun, so that Undo can tell an edit from a change of draft.
 data Version { design: Design, number: Int }
 var number = 0

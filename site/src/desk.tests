@@ -7,7 +7,7 @@ const ford = "plan=12-r1-2-r1-8-r1-2&frames=1&stones=4&name=Ford"
 const plank = "plan=6-r1-6&frames=1&name=Plank"
 const replaces_ford = "Play replaces Ford in your bridges. Rename it to keep both."
 
-fn warning(tab: BrowserTab) -> Text { tab.texts(css("footer.office .warning")).join("") }
+fn warning(tab: BrowserTab) -> Text { tab.texts(css("footer.office .warning")).join(" ").trim() }
 
 // Reads Your bridges, and goes back to the screen that was showing.
 fn listed(tab: BrowserTab) -> Text {
@@ -281,18 +281,25 @@ test "a draft that was saved before drafts continued anything opens, and replace
   expect listed(tab) == "Ford, par 6, Ford, par 5"
 }
 
-test "in a window of any size, the warning is in sight with the longest name and a refusal" {
+test "in a window of any size, the warnings are in sight with the longest names and a refusal" {
   set_time_limit(300s)
   (width, height) = each((1280, 641), (360, 640), (740, 360))
   name = "W".repeat(40)
-  tab = open_link("plan=9-r2-9&frames=2&stones=12,12&name={name}")
+  (other, is_renamed) = ("M".repeat(40), each(false, true))
+  tab = open_links([
+    "plan=9-r2-9-r1-12&frames={if is_renamed { 2 } else { 1 }}&stones=12,12&name={other}",
+    "plan=9-r2-9&frames=2&stones=12,12&name={name}",
+  ])
   tab.resize(width, height)
   for target in ["Edit", "Add a bay to tier 1", "Add a stone"] { tab.tap(target) }
   expect news(tab) == "That can't be done. A design has at most 2 stones."
-  expect warning(tab) == "Play replaces {name} in your bridges. Rename it to keep both."
+  renames = if is_renamed { " Play renames {other} to {name} in your bridges." } else { "" }
+  expect warning(tab) == "Play replaces {name} in your bridges. Rename it to keep both.{renames}"
   expect not tab.overflows_horizontally(css("html, footer"))
-  box = tab.bounding_box(css("footer .warning"))
-  expect box.y >= 0.0 and box.y + box.height <= F64(height)
+  for box in tab.bounding_boxes(css("footer .warning")) {
+    expect box.y >= 0.0 and box.y + box.height <= F64(height)
+  }
+
   tab.focus("Name")
   while not tab.is_focused("Add a tier") {
     tab.press("tab")
@@ -395,4 +402,60 @@ test "however a bridge got its name, its game and its tile agree, and a round ad
   enter(tab, "Weight of pier A", 8)
   tab.click("Play")
   expect listed(tab) == "{title}, par 2"
+}
+
+const weir = "plan=12-r1-6-r1-8-r1-2&frames=1&stones=4&name=Weir"
+const renames_weir = "Play renames Weir to Ford in your bridges."
+
+test "the office says which bridge Play renames, even before the number is entered" {
+  set_time_limit(120s)
+  tab = open_links([weir, ford])
+  tab.resize(390, 800)
+  tab.tap("Edit")
+  tab.type("Weight of pier B", "7")
+  expect warning(tab) == replaces_ford
+  tab.type("Weight of pier B", "6")
+  expect tab.is_visible(replaces_ford) and tab.is_visible(renames_weir)
+  tab.tap("Play")
+  expect listed(tab) == "Ford, par 5"
+}
+
+test "a draft with no name takes away the name of the bridge that it lands on, and says so" {
+  set_time_limit(120s)
+  tab = open_links(["plan=7-r1-6&frames=1&name=Weir", "plan=6-r1-6&frames=1"])
+  tab.click("Edit")
+  enter(tab, "Weight of pier A", 7)
+  expect warning(tab)
+    == "Play replaces Untitled bridge in your bridges. Rename it to keep both. "
+      + "Play renames Weir to Untitled bridge in your bridges."
+  tab.click("Play")
+  expect listed(tab) == "Untitled bridge, par 2"
+  tab.click("Edit")
+  enter(tab, "Weight of pier A", 8)
+  tab.click("Play")
+  expect listed(tab) == "Untitled bridge, par 2"
+}
+
+test "renaming a copy renames its original, which the office says though nothing is replaced" {
+  set_time_limit(120s)
+  tab = open_link("plan=6-r1-6&frames=1")
+  copy_to_office(tab, "Untitled bridge")
+  expect warning(tab) == ""
+  tab.type("Name", "Ford")
+  expect warning(tab) == "Play renames Untitled bridge to Ford in your bridges."
+  tab.click("Play")
+  expect listed(tab) == "Ford, par 2"
+}
+
+test "a tab that has missed a change to the list renames nothing before it has said so" {
+  set_time_limit(120s)
+  tab = tune_ford()
+  (own, other) = (ford.replace("&name=Ford", ""), weir.replace("&name=Weir", ""))
+  list = `{"names":{"` + own + `":"Ford","` + other + `":"Weir"}}`
+  tab.store(:local, "designs", list, is_heard: false)
+  tab.click("Play")
+  expect warning(tab) == "{replaces_ford} {renames_weir}"
+  expect listed(tab) == "Ford, par 6, Weir, par 5"
+  tab.click("Play")
+  expect listed(tab) == "Ford, par 5"
 }

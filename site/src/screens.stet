@@ -36,11 +36,16 @@ pub fn play(bridge: Bridge) {
   router.replace(bridge.address())
 }
 
-// Only the bridge that the office has warned of can go, whatever another tab has saved since.
 pub fn play_draft() {
   // If this press has entered a number that was refused, the office stays to say why.
   if desk.unread is not none { return desk.mark_read() }
-  session.shelve_version(desk.replaced else "", desk.draft)
+
+  // Only a bridge that the office has warned of can go or be renamed, whatever another tab has
+  // saved since. If a rename is news, the office stays to say so.
+  (replaced, renamed) = (copy desk.replaced, copy desk.renamed)
+  session.read_list_again()
+  if desk.renamed is not none and desk.renamed != renamed { return }
+  session.shelve_version(replaced else "", desk.draft)
   desk.continue_from(desk.draft)
   play(:drawn(desk.draft))
 }

@@ -67,6 +67,12 @@ pub fn gives_way(earlier: Str, design: Design) -> Bool {
   @shelf.value.gives_way(earlier, link.key_for(design), design.name)
 }
 
+pub fn lost_name(earlier: Str, design: Design) -> Text? {
+  @shelf.value.lost_name(earlier, link.key_for(design), design.name)
+}
+
+pub fn read_list_again() { @shelf.read_again() }
+
 // The earlier version keeps its moves and its best score, for when its link is opened again.
 pub fn shelve_version(earlier: Str, design: Design) {
   @shelf.change(it => it.add_version(earlier, link.key_for(design), design.name))

@@ -30,6 +30,12 @@ pub fn Shelf.gives_way(self, earlier: Str, key: Str, name: Str) -> Bool {
   earlier != key and @names.get(earlier) == name
 }
 
+// The name that a listed bridge would lose to this one, unless it's the one that was drawn from.
+pub fn Shelf.lost_name(self, earlier: Str, key: Str, name: Str) -> Text? {
+  listed = try @names.get(key)
+  if key != earlier and listed != name { listed } else { none }
+}
+
 // Lists a new version of the bridge that's under `earlier`. Here an empty name counts as a name.
 pub fn Shelf.add_version(edit self, earlier: Str, key: Str, name: Str) {
   spec before = old @names
@@ -53,6 +59,13 @@ pub fn Shelf.add_version(edit self, earlier: Str, key: Str, name: Str) {
 
   // The office warns by `gives_way`, so it warns exactly when a bridge would leave.
   claim old @gives_way(earlier, key, name) == (before.has(earlier) and not @names.has(earlier))
+
+  // It warns by `lost_name` too, so it names any other bridge that's renamed, and only such a one.
+  spec warned = old @lost_name(earlier, key, name)
+  claim every other, was in before { other == earlier or @names.get(other) == was or warned == was }
+  claim if warned is some(was) {
+    key != earlier and before.get(key) == was and @names.get(key) != was
+  }
 
   // Tuning under one name never makes the list longer.
   claim if before.get(earlier) == name { @names.size <= before.size }

@@ -3,6 +3,7 @@ import icons { Icon }
 import ./bridge { Bridge }
 import ./checker { verdict_for }
 import ./commands { Command, is_available, perform }
+import ./design { title_for }
 import ./desk
 import ./hand
 import ./hints
@@ -46,6 +47,15 @@ pub view OfficeBar() {
           "Play replaces "
           <bdi>{desk.draft.title()}</bdi>
           " in your bridges. Rename it to keep both."
+        }
+      </p>
+      <p class="warning" role="status">
+        if desk.renamed is some(name) {
+          "Play renames "
+          <bdi>{title_for(name)}</bdi>
+          " to "
+          <bdi>{desk.draft.title()}</bdi>
+          " in your bridges."
         }
       </p>
     </div>
