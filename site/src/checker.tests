@@ -1,7 +1,9 @@
-import test_tabs { becomes_true, css, wait }
+import json
+import test_tabs { BrowserTab, becomes_true, css, wait }
 import ./player {
   detail, final_verdict, make_moves, move_count, news, open_link, own_bridges, verdict,
 }
+import ./shelf { Shelf }
 
 with test_tabs
 
@@ -77,4 +79,25 @@ test "a long verdict leaves the buttons in one row on a phone" {
   tab.resize(360, 740)
   expect final_verdict(tab) == "can't be finished" and not tab.overflows_horizontally(css("html"))
   expect tab.bounding_box("Start over").y == tab.bounding_box("Wait").y
+}
+
+// Opens The Mill Race, with these designs listed as if their links had been opened in turn.
+fn open_with_listed(keys: [Text]) -> BrowserTab {
+  tab = open_link("bridge=mill-race")
+  tab.store(:local, "designs", json.encode(Shelf { names: Map.of(keys, key => (key, "")) }))
+  tab.reload()
+  tab
+}
+
+test "each of 101 small designs gets its verdict, and the last earns its stars" {
+  set_time_limit(300s)
+  tab = open_with_listed(List.filled_by(100, i => "plan={11 + i / 10}-r1-{11 + i % 10}&frames=1"))
+  tab.visit("/?plan=6-r1-6&frames=1&name=Plank")
+  tab.visit("/?bridge=mill-race")
+  expect own_bridges(tab).count(text => text == "par 2") == 101
+  tab.reload()
+  expect own_bridges(tab).count(text => text == "par 2") == 101
+  tab.click(css(".own .tile", showing: "Plank"))
+  make_moves(tab, "yard>AB AB>yard")
+  expect tab.count(css(".news .earned")) == 3
 }
