@@ -101,3 +101,16 @@ test "each of 101 small designs gets its verdict, and the last earns its stars" 
   make_moves(tab, "yard>AB AB>yard")
   expect tab.count(css(".news .earned")) == 3
 }
+
+// A round arch of one column pushes by 6, and a pier resists that if it weighs at least 6. The
+// slow design takes many pauses to check, and the others come in long runs that take none.
+test "every listed bridge gets its own verdict, however long the list is and whatever is in it" {
+  set_time_limit(600s)
+  (count, slow_at) = each((25, 25), (26, 0), (300, 130))
+  var keys = List.filled_by(count, i => "plan={1 + i % 60}-r1-{60 - i / 60}&frames=1")
+  var verdicts: List<Text> =
+    List.filled_by(count, i => if i % 60 < 5 { "can't be finished" } else { "par 2" })
+  keys.insert(slow_at, "plan=30-f1-40-f3-48-f1-42_c1-12-r1-12-r1-8-r1-14&frames=2&stones=2,8")
+  verdicts.insert(slow_at, "par 11")
+  expect own_bridges(open_with_listed(keys)).filter(text => text != "Untitled bridge") == verdicts
+}
