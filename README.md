@@ -27,7 +27,7 @@ It's written in Stet, whose pages are experimental. It has only been tried in Ch
 - **Drawing.** Bridges opens the drawing office on a new design, or on a copy of any bridge. Its picture is the finished bridge without stones, and marks the piers that are beyond their limits. Edits can be undone, and the draft survives a reload, though its Undo doesn't. There's one draft, which every tab shares. Opening the office on another design replaces it, as a step that Undo takes back. A bay is added at the right of its tier, and is removed with the pier on its right.
 - **Limits.** A design has 1 to 3 tiers, each with at least one bay, and at most 12 arches and 9 columns. Spans are 1 to 3, and each upper bay lies within one bay of the tier below. Piers weigh 1 to 60. There are 1 or 2 frames, and up to 2 stones of 1 to 12, which may be equal. A name has up to 40 characters of any kind, counted as Unicode code points. An edit that would break a limit is refused, with the reason.
 - **Refused numbers.** No number is refused without the reason being left in sight. Pressing a button enters the number that's being typed. If that's refused, Play stays in the office and lists nothing, and its next press plays the draft as shown. Any other button does its job, and the reason stays until the edit after it. If the button is refused too, both reasons show. Bridges and Rules cover the bar, so they repeat the reason. A number that isn't written as a whole one gets Stet's own notice instead, and doesn't stop Play.
-- **Par.** A design's verdict is its par, "can't be finished" or "too large to check". **The search gives up once it has reached over 40,000 positions without a collapse,** and never by the clock. It tells equal stones apart, so that's over 20,000 even if you don't. Hint gives up in the same way, counting from where you are. Verdicts aren't saved, so they're worked out again after a reload. Stars are shown only once par is known.
+- **Par.** A design's verdict is its par, "can't be finished" or "too large to check". **The search gives up once it has reached over 40,000 positions without a collapse,** and never by the clock. It tells equal stones apart, so that's over 20,000 even if you don't. Hint gives up in the same way, counting from where you are. Every listed bridge gets its verdict, however long the list is. Verdicts aren't saved, so they're worked out again after a reload. Stars are shown only once par is known.
 - **Playing.** Any design can be played as the twelve are, and Edit leads back to the office. With equal stones, a hint says where the one to lift is, and marks it.
 - **Links.** The office and the game offer a design's link, such as `?plan=30-f1-40-f3-48-f1-42_c1-12-r1-12-r1-8-r1-14&frames=2&stones=2,8&name=Toll`. Tiers go from the ground up, parted by `_`. Pier weights alternate with bays, which are `p`, `r` or `f` and a span. An upper tier may begin with `c` and its first column, which is otherwise 0. Stones and name are optional, and other fields are ignored. A link that's malformed or beyond the limits says what's wrong, offers the list of bridges, and saves nothing.
 - **The list.** Playing a design, or opening its link, lists it under the twelve. Designs that differ only in name, or in the order of their stones, are one bridge, listed under the latest name given. Play gives the draft's name, even an empty one. A link with no name leaves the listed name as it was, and opens the bridge under it. Removing one removes its moves and its best score. If it's still open in another tab, it starts afresh there, and a move lists it again. Nothing done with one bridge changes another's moves or best score.
@@ -81,7 +81,7 @@ model.tests is a second copy of the rules of moves and forces, which calls none 
 - That a link gets through the browser's address unharmed, and that a malformed one is refused.
 - Which reason is given for a refused move, edit or link, that no button hides a refused number's reason, and which way a part falls.
 - That the sentence about a collapse's later piers names them in order, and says which were beyond their limits already. It's compared with the model for every collapse that a player can cause.
-- All that the page shows and does: the arrows, tags, sentences, stars and ledger, clicks, keys and drags, Undo, and saving scores and half-built bridges. That includes putting the search's answer into words, and showing it only for the position that was asked about. It also includes the office, the list, showing each verdict beside its own design, and saving each bridge under its own key.
+- All that the page shows and does: the arrows, tags, sentences, stars and ledger, clicks, keys and drags, Undo, and saving scores and half-built bridges. That includes putting the search's answer into words, and showing it only for the position that was asked about. It also includes the office, the list, showing each verdict beside its own design, in lists of up to 301, and saving each bridge under its own key.
 
 The artwork was checked by eye, in still pictures. No test checks how the animations look or how the sounds sound, or that turning them off silences them.
 

@@ -62,7 +62,10 @@ pub fn Shelf.add_version(edit self, earlier: Str, key: Str, name: Str) {
 
   // It warns by `lost_name` too, so it names any other bridge that's renamed, and only such a one.
   spec warned = old @lost_name(earlier, key, name)
-  claim every other, was in before { other == earlier or @names.get(other) == was or warned == was }
+  claim every other, was in before {
+    other == earlier or @names.get(other) == was or warned == was
+  }
+
   claim if warned is some(was) {
     key != earlier and before.get(key) == was and @names.get(key) != was
   }

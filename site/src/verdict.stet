@@ -19,7 +19,7 @@ spec fn is_true_of(start: Works, verdict: Verdict) -> Bool {
 pub type Finding { start: Works, verdict: Verdict }
   claim is_true_of(@start, @verdict)
 
-pub type Inquiry { start: Works, search: Search }
+pub type Inquiry { pub readonly start: Works, search: Search }
   claim identical(@search.start(), @start)
 
 pub fn Inquiry.new(start: Works) -> Inquiry { Inquiry { start, search: Search(start) } }
