@@ -1,5 +1,5 @@
 import test_tabs { BrowserTab, css, open_tab }
-import ./player { make_moves, move_count, news }
+import ./player { make_moves, move_count, news, open_link }
 
 with test_tabs
 
@@ -73,4 +73,44 @@ test "a finger can carry a stone on a phone" {
   expect tab.texts(css(".gauge"))[3] == "D 0/3" and move_count(tab) == "1 move"
   tab.tap("arch AB")
   expect move_count(tab) == "2 moves"
+}
+
+// The stones are stacked on pier A, where the upper one reaches into the foot of pier C.
+fn stack_under_a_pier() -> BrowserTab {
+  tab = open_link("plan=40-f1-40_12-r1-12&frames=1&stones=4,8")
+  tab.resize(390, 800)
+  make_moves(tab, "yard>AB AB>CD 4>A 8>A")
+  tab
+}
+
+fn take_hold(tab: BrowserTab, x: F64, y: F64, is_by_finger: Bool) {
+  if is_by_finger { return tab.finger_down(picture(), x, y) }
+  tab.point_at(picture(), x, y)
+  tab.pointer_down()
+}
+
+fn slide(tab: BrowserTab, x: F64, y: F64, is_by_finger: Bool) {
+  if is_by_finger { tab.finger_move(picture(), x, y) } else { tab.point_at(picture(), x, y) }
+}
+
+fn release(tab: BrowserTab, is_by_finger: Bool) {
+  if is_by_finger { tab.finger_up() } else { tab.pointer_up() }
+}
+
+test "the upper of two stones stays where it's put back, and can still go to the pier above" {
+  set_time_limit(120s)
+  is_by_finger = each(true, false)
+  tab = stack_under_a_pier()
+  for y in [-147.0, -136.5, -126.0] {
+    take_hold(tab, 0.0, y, is_by_finger)
+    slide(tab, 60.0, y, is_by_finger)
+    slide(tab, 0.0, y, is_by_finger)
+    release(tab, is_by_finger)
+    expect move_count(tab) == "4 moves" and tab.texts(css(".gauge"))[2] == "C 0/6"
+  }
+
+  take_hold(tab, 0.0, -136.5, is_by_finger)
+  slide(tab, 0.0, -215.0, is_by_finger)
+  release(tab, is_by_finger)
+  expect move_count(tab) == "5 moves" and tab.texts(css(".gauge"))[2] == "C 0/8"
 }
