@@ -114,3 +114,31 @@ test "the upper of two stones stays where it's put back, and can still go to the
   release(tab, is_by_finger)
   expect move_count(tab) == "5 moves" and tab.texts(css(".gauge"))[2] == "C 0/8"
 }
+
+fn figure(tab: BrowserTab, target: Str, name: Str) -> F64 {
+  tab.attribute(target, name)?.to_float() else panic("the target has no such figure")
+}
+
+test "any piece that's dragged back over its own spot is previewed there, and stays for nothing" {
+  set_time_limit(300s)
+  (moves, pieces) = each(
+    ("yard>AB 4>A", "spare frame,arch AB,stone of 4,stone of 8"),
+    ("yard>AB AB>CD 4>B 8>B", "arch CD,stone of 4,stone of 8"),
+  )
+  tab = open_link("plan=40-f1-40_12-f1-12_6-p1-6&frames=2&stones=4,8")
+  tab.resize(1280, 800)
+  make_moves(tab, moves)
+  (count, tags, said) = (move_count(tab), tab.texts(css(".gauge, .load")), news(tab))
+  for piece in pieces.split(',') {
+    (left, top) = (figure(tab, piece, "x"), figure(tab, piece, "y"))
+    (width, height) = (figure(tab, piece, "width"), figure(tab, piece, "height"))
+    for (across, down) in [(0.03, 0.03), (0.5, 0.5), (0.97, 0.97)] {
+      take_hold(tab, left + width / 2.0, top + height / 2.0, false)
+      tab.point_at(picture(), -100.0, -50.0)
+      tab.point_at(picture(), left + width * across, top + height * down)
+      expect tab.count(css(".carried")) == 1 and tab.texts(css(".gauge, .load")) == tags
+      tab.pointer_up()
+      expect move_count(tab) == count and news(tab) == said and is_empty_handed(tab)
+    }
+  }
+}

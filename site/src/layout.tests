@@ -27,3 +27,39 @@ fn expect_to_fit(layout: Layout) {
     expect layout.spots.count(other => other.reach().has(middle)) == 1
   }
 }
+
+test "every point of a piece leads to where it lies, in any design and however it's stacked" (
+  seed: u32,
+  weights: (u8, u8),
+) {
+  design = made_up_design(seed)
+  (plan, layout) = (design.plan(), Layout(design.plan()))
+  var places: List<Place> = [:yard]
+  for id, part in plan.parts {
+    if part.is_pier() { places.push(:at(id)) }
+  }
+
+  for place in places {
+    for other in [place, Place.yard] {
+      stones = [
+        Stone { weight: 1 + weights.0 % 12, place },
+        Stone { weight: 1 + weights.1 % 12, place: other },
+      ]
+      for index, stone in stones {
+        for point in points_of(layout.stone(stones, index)) {
+          expect layout.place_at(point) == stone.place
+        }
+      }
+
+      for point in points_of(layout.frame_pile(2)) { expect layout.place_at(point) == :yard }
+    }
+  }
+}
+
+// The corners, the middle of each side, and the middle.
+fn points_of(area: Rect) -> List<Point> {
+  List.filled_by(9, i => Point {
+    x: area.x + area.width * F64(i % 3) / 2.0,
+    y: area.y + area.height * F64(i / 3) / 2.0,
+  })
+}
