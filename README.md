@@ -2,7 +2,7 @@
 
 A puzzle of twelve stone bridges. A wooden frame holds each arch up until its keystone drops. Knock the frame out, and the arch pushes outward on both piers. With a frame or two and a little ballast, free every arch in as few moves as you can. Then draw your own, and share them.
 
-Drag a frame or a stone, or press it and then its new place. Tab and Enter work too. While you hold a piece, the arrows show what would happen if you put it where you're pointing, or in the yard if it can't go there. **Hint** gives the next move of a shortest finish, **Ledger** sets out every pier's load, and **Rules** has the keys. Your best scores are kept in the browser, and so are the moves made on each unfinished bridge, which Undo can still take back. Moves that you've undone or started over from are forgotten when you leave the bridge. Two tabs on the same bridge show the same game.
+Drag a frame or a stone, or press it and then its new place. Tab and Enter work too. While you hold a piece, the arrows show what would happen if you put it where you're pointing, or in the yard if it can't go there. Putting a piece back where it lay never costs a move, and while it's dragged over that spot the arrows show it staying. A stone counts as part of its own pier, even where it reaches into the one above. **Hint** gives the next move of a shortest finish, **Ledger** sets out every pier's load, and **Rules** has the keys. Your best scores are kept in the browser, and so are the moves made on each unfinished bridge, which Undo can still take back. Moves that you've undone or started over from are forgotten when you leave the bridge. Two tabs on the same bridge show the same game.
 
     stet run --watch                 # serves it on port 8080
     stet prove --thorough
@@ -79,6 +79,7 @@ model.tests is a second copy of the rules of moves and forces, which calls none 
 - That each edit changes just what it names, and that made-up designs of any size can be drawn by edits.
 - Which bridge a draft continues, that the warnings are in sight before Play is pressed, that a link with no name opens under the listed one, and that nothing but Play replaces a bridge.
 - That a link gets through the browser's address unharmed, and that a malformed one is refused.
+- That every point of a piece leads back to where it lies, on made-up designs.
 - Which reason is given for a refused move, edit or link, that no button hides a refused number's reason, and which way a part falls.
 - That the sentence about a collapse's later piers names them in order, and says which were beyond their limits already. It's compared with the model for every collapse that a player can cause.
 - All that the page shows and does: the arrows, tags, sentences, stars and ledger, clicks, keys and drags, Undo, and saving scores and half-built bridges. That includes putting the search's answer into words, and showing it only for the position that was asked about. It also includes the office, the list, showing each verdict beside its own design, in lists of up to 301, and saving each bridge under its own key.

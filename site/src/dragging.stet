@@ -2,7 +2,7 @@
 import ./curve { Point }
 import ./hand
 import ./session
-import ./works { Piece }
+import ./works { Piece, Place }
 
 const least_pixels = 8.0
 
@@ -48,15 +48,17 @@ pub fn follow(event: PointerEvent) {
 
   reached = session.layout.from_screen(Point { x: event.x, y: event.y }, event.width, event.height)
   @grip = Grip { ..current, point: reached }
-  hand.point_at(session.layout.place_at(reached))
+  hand.point_at(place_at(reached))
 }
 
 pub fn drop(event: PointerEvent) {
   if @grip?.pointer != event.id { return }
-  if @point is some(reached) { hand.drop_on(session.layout.place_at(reached)) }
+  if @point is some(reached) { hand.drop_on(place_at(reached)) }
   @owes_a_click = @grip?.point is not none
   @grip = none
 }
+
+fn place_at(reached: Point) -> Place? { session.layout.place_at(session.works.stones, reached) }
 
 pub fn cancel() {
   if @point is not none { hand.let_go() }

@@ -16,6 +16,11 @@ pub fn Rect.has(self, point: Point) -> Bool {
   @x <= point.x <= @x + @width and @y <= point.y <= @y + @height
 }
 
+// A piece can be taken by its outline, which reaches a little beyond it.
+fn Rect.with_outline(self) -> Rect {
+  Rect { x: @x - 2.0, y: @y - 2.0, width: @width + 4.0, height: @height + 4.0 }
+}
+
 // The place of one part. `x` is its middle, `spring` is the top of its tier's piers, and `top` is
 // the floor of the next tier. A pier's `width` is its shaft's, and an arch's is from pier to pier.
 pub data Spot { x: F64, width: F64, floor: F64, spring: F64, top: F64, curve: Curve? }
@@ -105,7 +110,12 @@ pub fn Layout.stone(self, stones: [Stone], index: Size) -> Rect {
   Rect { x: foot.x - width / 2.0, y: foot.y - height, width, height }
 }
 
-pub fn Layout.place_at(self, point: Point) -> Place? {
+// A stone lies in front of whatever it reaches into, such as the pier above its own.
+pub fn Layout.place_at(self, stones: [Stone], point: Point) -> Place? {
+  for index, stone in stones {
+    if @stone(stones, index).with_outline().has(point) { return stone.place }
+  }
+
   if @yard.has(point) { return :yard }
   :at(try @spots.find_where(spot => spot.reach().has(point)))
 }

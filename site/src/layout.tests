@@ -47,11 +47,13 @@ test "every point of a piece leads to where it lies, in any design and however i
       ]
       for index, stone in stones {
         for point in points_of(layout.stone(stones, index)) {
-          expect layout.place_at(point) == stone.place
+          expect layout.place_at(stones, point) == stone.place
         }
       }
 
-      for point in points_of(layout.frame_pile(2)) { expect layout.place_at(point) == :yard }
+      for point in points_of(layout.frame_pile(2)) {
+        expect layout.place_at(stones, point) == :yard
+      }
     }
   }
 }

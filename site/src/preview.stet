@@ -1,4 +1,5 @@
 // The arrows look one move ahead while a piece is held.
+import ./dragging
 import ./forces { forces_in }
 import ./hand
 import ./session
@@ -13,6 +14,9 @@ pub live forces = forces_in(@works)
 
 fn foresee() -> Works? {
   piece = try hand.held
+
+  // A piece that's dragged over its own place would stay there.
+  if dragging.point is not none and hand.aim == session.works.place_of(piece) { return none }
   session.works.after(
     :carry(piece, if hand.aim is some(place) and hand.can_put(place) { place } else { :yard })
   )
