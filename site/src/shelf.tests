@@ -1,5 +1,7 @@
 import test_tabs { BrowserTab, css }
-import ./player { final_verdict, make_moves, move_count, open_link, open_quietly, own_bridges }
+import ./player {
+  enter, final_verdict, make_moves, move_count, news, open_link, open_quietly, own_bridges,
+}
 
 with test_tabs
 
@@ -89,6 +91,28 @@ test "a bridge that's removed in another tab starts afresh here, and is listed a
   expect move_count(here) == "0 moves" and own_bridges(there).is_empty()
   make_moves(here, "yard>AB")
   expect own_bridges(there) == ["One", "par 2"]
+}
+
+test "a finished bridge that's removed in another tab starts afresh, and can earn a new best" {
+  set_time_limit(120s)
+  (here, there) = (open_link("{single}&name=Plank"), open_link("{single}&name=Plank"))
+  make_moves(here, "yard>AB AB>yard")
+  remove(there, "Plank")
+  expect move_count(here) == "0 moves" and here.is_disabled("Undo") and here.is_disabled("Redo")
+  expect own_bridges(there).is_empty()
+  make_moves(here, "yard>AB AB>yard")
+  expect own_bridges(there) == ["Plank", "best 2, par 2"]
+}
+
+test "a finished bridge that's replaced in another tab stays finished" {
+  set_time_limit(120s)
+  (here, there) = (open_link("{single}&name=Plank"), open_link("{single}&name=Plank"))
+  make_moves(here, "yard>AB AB>yard")
+  there.click("Edit")
+  enter(there, "Weight of pier A", 7)
+  there.click("Play")
+  expect own_bridges(there) == ["Plank", "par 2"]
+  expect news(here) == "The bridge stands!" and move_count(here) == "2 moves"
 }
 
 test "scores and moves from before there were designs still open" {
