@@ -30,6 +30,10 @@ pub live verdict = verdict_for(@bridge)
 pub var game = saved_attempt().0
 pub var history = saved_attempt().1
 
+// Removing a bridge forgets its moves, so a game with none on record has nothing to go back to.
+tested claim @attempts.value.moves.has(@bridge.key())
+  or (@game.moves.is_empty() and not @history.can_undo() and not @history.can_redo())
+
 pub live layout = Layout(@bridge.start().plan.value)
 pub live works = @game.works
 pub live outcome = @game.outcome()

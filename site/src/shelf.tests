@@ -104,6 +104,36 @@ test "a finished bridge that's removed in another tab starts afresh, and can ear
   expect own_bridges(there) == ["Plank", "best 2, par 2"]
 }
 
+// It's built, finished or fallen, and then each key leaves something else to undo or redo.
+test "whatever state its game is in, a bridge that's removed in another tab starts afresh" {
+  set_time_limit(300s)
+  moves = each("yard>AB", "yard>AB 1>A AB>yard", "yard>AB AB>yard")
+  keys = each("", "z z z", "r")
+  (here, there) = (open_link("plan=5-r1-6&frames=1&stones=1"), open_quietly("mill-race"))
+  make_moves(here, moves)
+  for key in keys.words() { here.press(key) }
+  remove(there, "Untitled bridge")
+  expect move_count(here) == "0 moves" and here.is_disabled("Undo") and here.is_disabled("Redo")
+  expect own_bridges(there).is_empty()
+}
+
+// The tab hears of nothing. In the second case, the bridge has since been opened and started over.
+test "a tab that has missed a removal never lists the bridge as finished with no best" {
+  set_time_limit(120s)
+  (attempts, count, tiles) = each(
+    (`{"moves":{}}`, "0 moves", ""),
+    (`{"moves":{"` + single + `":[]}}`, "2 moves", "Plank; best 2, par 2"),
+  )
+  tab = open_link("{single}&name=Plank")
+  make_moves(tab, "yard>AB AB>yard")
+  tab.store(:local, "attempts", attempts, is_heard: false)
+  for key in ["scores", "designs"] { tab.store(:local, key, none, is_heard: false) }
+  for key in ["z", "y"] { tab.press(key) }
+  expect move_count(tab) == count
+  tab.visit("/")
+  expect own_bridges(tab).join("; ") == tiles
+}
+
 test "a finished bridge that's replaced in another tab stays finished" {
   set_time_limit(120s)
   (here, there) = (open_link("{single}&name=Plank"), open_link("{single}&name=Plank"))
