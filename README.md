@@ -30,7 +30,7 @@ It's written in Stet, whose pages are experimental. It has only been tried in Ch
 - **Par.** A design's verdict is its par, "can't be finished" or "too large to check". **The search gives up once it has reached over 40,000 positions without a collapse,** and never by the clock. It tells equal stones apart, so that's over 20,000 even if you don't. Hint gives up in the same way, counting from where you are. Every listed bridge gets its verdict, however long the list is. Verdicts aren't saved, so they're worked out again after a reload. Stars are shown only once par is known.
 - **Playing.** Any design can be played as the twelve are, and Edit leads back to the office. With equal stones, a hint says where the one to lift is, and marks it.
 - **Links.** The office and the game offer a design's link, such as `?plan=30-f1-40-f3-48-f1-42_c1-12-r1-12-r1-8-r1-14&frames=2&stones=2,8&name=Toll`. Tiers go from the ground up, parted by `_`. Pier weights alternate with bays, which are `p`, `r` or `f` and a span. An upper tier may begin with `c` and its first column, which is otherwise 0. Stones and name are optional, and other fields are ignored. A link that's malformed or beyond the limits says what's wrong, offers the list of bridges, and saves nothing.
-- **The list.** Playing a design, or opening its link, lists it under the twelve. Designs that differ only in name, or in the order of their stones, are one bridge, listed under the latest name given. Play gives the draft's name, even an empty one. A link with no name leaves the listed name as it was, and opens the bridge under it. Removing one removes its moves and its best score. If it's still open in another tab, it starts afresh there, and a move lists it again. Nothing done with one bridge changes another's moves or best score.
+- **The list.** Playing a design, or opening its link, lists it under the twelve. Designs that differ only in name, or in the order of their stones, are one bridge, listed under the latest name given. Play gives the draft's name, even an empty one. A link with no name leaves the listed name as it was, and opens the bridge under it. Removing one removes its moves and its best score. If it's still open in another tab, it goes to 0 moves there with nothing to undo or redo, whatever state its game is in, and a move lists it again. Nothing done with one bridge changes another's moves or best score.
 - **Tuning.** A draft *continues* a bridge once Edit is pressed in that bridge's game, or once it's played as that bridge. That lasts through edits, Undo, Redo, a reload and Back to your draft, and every tab shares it. New design and Edit a copy start a draft that continues nothing, even if it looks just like the last. A draft that was replaced, and that Undo or Redo brings back, continues nothing either.
 - **Replacing.** If the draft has become a different bridge, and has exactly the name that the one it continues is listed under, Play puts it in that one's place. Two designs with no name have the same name. If it's listed already it keeps its own place, and the old version leaves all the same. Nothing else replaces a bridge. The old version keeps its moves and its best score, and its link lists it again, as does a move in a tab where it's still open.
 - **Renaming.** A listed bridge that a draft lands on takes the draft's name, or loses its own if the draft has none. No name reads as Untitled bridge.
@@ -80,6 +80,7 @@ model.tests is a second copy of the rules of moves and forces, which calls none 
 - Which bridge a draft continues, that the warnings are in sight before Play is pressed, that a link with no name opens under the listed one, and that nothing but Play replaces a bridge.
 - That a link gets through the browser's address unharmed, and that a malformed one is refused.
 - That every point of a piece leads back to where it lies, on made-up designs.
+- That a bridge with no moves on record has nothing to undo or redo. That's checked after each event of every page test (session.stet).
 - Which reason is given for a refused move, edit or link, that no button hides a refused number's reason, and which way a part falls.
 - That the sentence about a collapse's later piers names them in order, and says which were beyond their limits already. It's compared with the model for every collapse that a player can cause.
 - All that the page shows and does: the arrows, tags, sentences, stars and ledger, clicks, keys and drags, Undo, and saving scores and half-built bridges. That includes putting the search's answer into words, and showing it only for the position that was asked about. It also includes the office, the list, showing each verdict beside its own design, in lists of up to 301, and saving each bridge under its own key.

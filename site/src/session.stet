@@ -95,9 +95,15 @@ fn saved_attempt() -> (Game, undo.History<Game>) {
 // Every step goes through here, so that it's saved. A tab that was asleep catches up first.
 fn take_step(step: fn()) {
   @attempts.read_again()
+  before = copy @game
   step()
+  if @game == before { return }
   (key, moves) = (@bridge.key(), moves_to_keep(@game))
   @attempts.change(it => it.keep(key, moves))
+  if @outcome is :finished {
+    score = @game.moves.size
+    @saved.change(it => it.record(key, score))
+  }
 
   // Another tab may have removed or replaced this bridge, and one that's being played is listed.
   @shelf.read_again()
@@ -106,7 +112,11 @@ fn take_step(step: fn()) {
 
 // Otherwise the next move or Undo here would erase what was built there.
 fn follow_other_tab() {
-  if @attempts.value.moves_on(@bridge.key()) == moves_to_keep(@game) { return }
+  key = @bridge.key()
+
+  // Every step leaves a record, even if it's of no moves, and only a removal takes that away.
+  is_removed = not @attempts.value.moves.has(key) and (@history.can_undo() or @history.can_redo())
+  if not is_removed and @attempts.value.moves_on(key) == moves_to_keep(@game) { return }
   hand.let_go()
   (@game, @history) = saved_attempt()
 }
@@ -127,11 +137,6 @@ pub fn play(move: Move) {
     @history.record(@game)
     @game = next
   })
-
-  if @outcome is :finished {
-    (key, moves) = (@bridge.key(), @game.moves.size)
-    @saved.change(it => it.record(key, moves))
-  }
 }
 
 pub fn take_back() { take_step(() => @history.undo(edit @game)) }
