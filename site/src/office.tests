@@ -39,6 +39,15 @@ test "a copy marks the piers that can't hold without stones, and survives a relo
   expect final_verdict(tab) == "par 6"
 }
 
+// C and D lean apart by 6 each. If those went on to A and B, each would be pushed by 42.
+test "opposite thrusts on one arch cancel there" {
+  set_time_limit(120s)
+  tab = open_link("plan=36-r3-36_c1-12-r1-12&frames=1")
+  tab.click("Edit")
+  expect tab.texts(css(".gauge")) == ["A 36/36", "B 36/36", "C 6/9", "D 6/9"]
+  expect final_verdict(tab) == "par 5"
+}
+
 test "a copy of The Great Aqueduct has par 20" {
   set_time_limit(120s)
   tab = open_quietly("mill-race")

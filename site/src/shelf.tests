@@ -145,6 +145,17 @@ test "a finished bridge that's replaced in another tab stays finished" {
   expect news(here) == "The bridge stands!" and move_count(here) == "2 moves"
 }
 
+test "finishing a bridge starts it afresh in another tab, and a rename doesn't reach that tab" {
+  set_time_limit(120s)
+  (here, there) = (open_link("{single}&name=Plank"), open_link("{single}&name=Plank"))
+  make_moves(there, "yard>AB AB>yard")
+  expect move_count(here) == "0 moves" and move_count(there) == "2 moves"
+  there.click("Edit")
+  there.type("Name", "Weir")
+  there.click("Play")
+  expect here.texts(css("h2")) == ["Plank"] and own_bridges(here) == ["Weir", "best 2, par 2"]
+}
+
 test "scores and moves from before there were designs still open" {
   set_time_limit(120s)
   tab = open_link("{single}&name=One")
