@@ -216,7 +216,7 @@ const jobs: List<(Text, Text)> = [
 const refused_numbers: List<(Text, Text, Text)> = [
   ("Stone 2", "13", "A stone weighs 1 to 12."),
   ("Weight of pier B", "0", "A pier weighs 1 to 60."),
-  ("First column of tier 2", "3", "Each upper bay has to lie within one bay of the tier below."),
+  ("First column of tier 2", "9", "Each upper bay has to lie within one bay of the tier below."),
   ("Weight of pier E", "-300", "A pier weighs 1 to 60."),
 ]
 
@@ -263,4 +263,22 @@ test "a whole number that's too long to read is refused as any other beyond its 
   tab.click("Play")
   expect_in_sight(tab, reason)
   expect tab.value(field) == before
+}
+
+// The number is refused as the finger lands, and the button has to be there when it lifts. The
+// bar's words take one, two and three lines for these designs.
+test "a refusal moves neither the bar nor a button on a phone that's scrolled to the end" {
+  set_time_limit(300s)
+  plan = each("60-r1-60", "12-r1-2-r1-8-r1-2", "1-f1-1-f3-1-f1-1-f3-1-f1-1")
+  tab = open_link("plan={plan}_9-p1-9&frames=1&stones=4,5")
+  tab.resize(390, 800)
+  tab.tap("Edit")
+  for (field, text, reason) in refused_numbers[..3] {
+    tab.type(field, text)
+    tab.scroll_by(css("footer"), 0.0, 2000.0)
+    before = (tab.bounding_box("Add a tier"), tab.bounding_box(css("footer")))
+    tab.press("enter")
+    expect_in_sight(tab, reason)
+    expect (tab.bounding_box("Add a tier"), tab.bounding_box(css("footer"))) == before
+  }
 }
