@@ -44,6 +44,16 @@ p { margin: 0; line-height: 1.3 }
 .office .count span { font-size: 0.8rem; color: var(--muted-foreground) }
 .office .count small { font: 700 1.15rem/1.1 var(--font-heading); color: inherit }
 
+/* A number is refused in the middle of a press, which would miss its button if the bar changed
+   height. So a reason keeps the room of the words that it replaces, and has two lines on a phone. */
+.office .news { display: grid }
+.office .news::after { content: attr(data-room); visibility: hidden }
+.office .news::after, .office .news span { grid-area: 1 / 1 }
+
+@media (max-width: 44rem) {
+  .office .news { min-height: 2.7em }
+}
+
 @media (min-width: 68.01rem) {
   .office { grid-template-columns: 10rem 1fr auto }
 }

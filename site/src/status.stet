@@ -29,17 +29,19 @@ pub view StatusBar() {
 }
 
 pub view OfficeBar() {
+  live assessment = words.assess(desk.finished)
+
   <footer class="office">
     <p class="count" role="status">
       <span>"Verdict"</span>
       <small>{words.verdict_label(verdict_for(:drawn(desk.draft)))}</small>
     </p>
     <div class="words">
-      <p class="news" role="status">
+      <p class="news" role="status" data-room={@assessment}>
         if not desk.refusals.is_empty() {
           <span class="danger">{words.refuse(desk.refusals)}</span>
         } else {
-          {words.assess(desk.finished)}
+          <span>{@assessment}</span>
         }
       </p>
       <p class="warning" role="status">
