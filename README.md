@@ -21,7 +21,7 @@ Should Edit, in a tab that still shows a version which another tab has replaced,
 - An upper frame stands on the free arch below it. An upper pier rises with the first frame beside it. Stones go on piers, and may stay there for good.
 - Weights and thrusts are whole numbers, and all the weight reaches the ground through piers or frames. A framed arch bears on its frame. A free one gives half of its load to each pier, and any odd unit to the right one.
 - A free arch pushes each pier outward with ¼ of its load if it's pointed, ½ if it's round and ¾ if it's flat, rounded up.
-- A pier hands its load and its unbalanced thrust to whatever it stands on. If that's an arch, the thrust goes through it to the pier on that side. Opposite thrusts on one arch cancel there, and only the rest goes on. If it's a pier, the thrust has an arrow of its own there.
+- A pier hands its load and its unbalanced thrust to whatever it stands on. If that's an arch, the thrust goes through it to the pier on that side. If it's a pier, the thrust has an arrow of its own there. Opposite thrusts on one arch cancel there, and only the rest goes on.
 - A pier's limit is half of its load, rounded down, and it fails only when its unbalanced thrust is more than that. Piers are judged when a piece has been put down. A bridge needn't stand while a piece is being carried, so a frame's new place can steady the arch that it has just left.
 - A collapse names the first pier that gave way. That's the one furthest beyond its limit, or the earlier letter in a tie. The arches beside it fall, and so does all that stood on what fell. A framed arch falls with a pier beside it, as a free one does. Then the piers that are left are judged again. Every pier that had been built keeps its letter in the picture.
 - Par is the fewest moves possible. It earns three stars, and up to two moves more earn two.

@@ -251,6 +251,17 @@ test "whichever button enters a refused number, it does its job and leaves the r
   }
 }
 
+test "a button that's refused too adds its reason, and Back to your draft leaves both" {
+  set_time_limit(120s)
+  tab = open_link(two_tiers)
+  tab.click("Edit")
+  tab.type("Weight of pier B", "70")
+  for target in ["Add a stone", "Bridges", "Back to your draft"] { tab.click(target) }
+  expect news(tab) == "That can't be done. A pier weighs 1 to 60. A design has at most 2 stones."
+  tab.click("Add a stone")
+  expect news(tab) == "That can't be done. A design has at most 2 stones."
+}
+
 test "a whole number that's too long to read is refused as any other beyond its limit is" {
   set_time_limit(120s)
   (index, sign) = each((0, "-"), (1, ""), (2, ""))

@@ -60,6 +60,7 @@ pub fn revise(design: Design) {
   show_office()
 }
 
+// In the office there's nothing to do, and a reason that's showing has to stay.
 pub fn resume_draft() {
   if @screen is :office { return }
   desk.resume()
