@@ -11,10 +11,6 @@ Drag a frame or a stone, or press it and then its new place. Tab and Enter work 
 
 It's written in Stet, whose pages are experimental. It has only been tried in Chromium.
 
-## An open question
-
-Should Edit, in a tab that still shows a version which another tab has replaced, continue the version that took its place? For now it continues the one that's shown. That's no longer listed, so Play replaces nothing and adds a tile, though the name is the same. The other choice would take off the list a version that this tab has never shown.
-
 ## The rules
 
 - A move carries one frame or one stone, or waits for a keystone. A keystone drops at once in a bay that's one column wide, and takes one more move for each further column. Until then its frame has to stay. An arch weighs 12 for each column.
@@ -35,8 +31,8 @@ Should Edit, in a tab that still shows a version which another tab has replaced,
 - **Playing.** Any design can be played as the twelve are, and Edit leads back to the office. With equal stones, a hint says where the one to lift is, and marks it.
 - **Links.** The office and the game offer a design's link, such as `?plan=30-f1-40-f3-48-f1-42_c1-12-r1-12-r1-8-r1-14&frames=2&stones=2,8&name=Toll`. Tiers go from the ground up, parted by `_`. Pier weights alternate with bays, which are `p`, `r` or `f` and a span. An upper tier may begin with `c` and its first column, which is otherwise 0. Stones and name are optional, and other fields are ignored. A link that's malformed or beyond the limits says what's wrong, offers the list of bridges, and saves nothing.
 - **The list.** Playing a design, or opening its link, lists it under the twelve. Designs that differ only in name, or in the order of their stones, are one bridge, listed under the latest name given. Play gives the draft's name, even an empty one. A link with no name leaves the listed name as it was, and opens the bridge under it. Removing one removes its moves and its best score. If it's still open in another tab, it goes to 0 moves there with nothing to undo or redo, whatever state its game is in, and a move lists it again. Nothing done with one bridge changes another's moves or best score.
-- **Tuning.** A draft *continues* a bridge once Edit is pressed in that bridge's game, or once it's played as that bridge. That lasts through edits, Undo, Redo, a reload and Back to your draft, and every tab shares it. New design and Edit a copy start a draft that continues nothing, even if it looks just like the last. A draft that was replaced, and that Undo or Redo brings back, continues nothing either.
-- **Replacing.** If the draft has become a different bridge, and has exactly the name that the one it continues is listed under, Play puts it in that one's place. Two designs with no name have the same name. If it's listed already it keeps its own place, and the old version leaves all the same. Nothing else replaces a bridge. The old version keeps its moves and its best score, but only its link leads back to it. That lists it again, as does a move in a tab where it's still open. Once its first version is listed, no round of Edit and Play under one name, or none, makes the list longer, apart from the open question above.
+- **Tuning.** A draft *continues* a bridge once Edit is pressed in that bridge's game, or once it's played as that bridge. That lasts through edits, Undo, Redo, a reload and Back to your draft, and every tab shares it. New design and Edit a copy start a draft that continues nothing, even if it looks just like the last. A draft that was replaced, and that Undo or Redo brings back, continues nothing either. Edit continues the version that its tab shows, even if another tab has replaced it, so Play then replaces nothing.
+- **Replacing.** If the draft has become a different bridge, and has exactly the name that the one it continues is listed under, Play puts it in that one's place. Two designs with no name have the same name. If it's listed already it keeps its own place, and the old version leaves all the same. Nothing else replaces a bridge. The old version keeps its moves and its best score, but only its link leads back to it. That lists it again, as does a move in a tab where it's still open. Once its first version is listed, no round of Edit and Play under one name, or none, makes the list longer, so long as the version that it starts from is still listed.
 - **Renaming.** A listed bridge that a draft lands on takes the draft's name, or loses its own if the draft has none. No name reads as Untitled bridge. A rename doesn't reach a game that's open in another tab, so Edit there gives a draft with the old name.
 - **The warnings.** The office's bar says beforehand which bridge Play replaces, and which it renames, unless that's the one that the draft continues. Both count a number that's still being typed. Play takes no other off the list, even if another tab has just changed it. If that change means a rename that the bar hasn't told of, the press stays in the office and tells of it.
 
