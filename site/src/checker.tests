@@ -1,8 +1,9 @@
 import json
 import test_tabs { BrowserTab, becomes_true, css, wait }
 import ./player {
-  detail, final_verdict, make_moves, move_count, news, open_link, own_bridges, verdict,
+  choose, detail, final_verdict, make_moves, move_count, news, open_link, own_bridges, verdict,
 }
+import ./samples { plank, plank_key, toll, toll_key }
 import ./shelf { Shelf }
 
 with test_tabs
@@ -12,7 +13,7 @@ const endless = "plan=60-r1-60-r1-60-r1-60-r1-60-r1-60-r1-60-r1-60-r1-60-f1-1&fr
 test "a design has its par, and earns stars by it" {
   set_time_limit(120s)
   (query, par, moves, stars) = each(
-    ("plan=6-r1-6&frames=1", "par 2", "yard>AB AB>yard", 3),
+    (plank_key, "par 2", "yard>AB AB>yard", 3),
     ("plan=5-r1-6&frames=1&stones=1", "par 3", "yard>AB 1>A AB>yard", 3),
     ("plan=5-r1-6&frames=1&stones=1&par=4", "par 3", "yard>AB 1>B 1>A AB>yard", 2),
   )
@@ -29,11 +30,9 @@ test "a design that can't be finished says so, and its hint doesn't ask for an U
   expect news(tab) == "This bridge can't be finished, even from the start."
 }
 
-test "the ticket's link has par 11, and The Toll House gains no score by it" {
+test "a link to The Toll House's design has par 11, and the bridge itself gains no score by it" {
   set_time_limit(120s)
-  tab = open_link(
-    "plan=30-f1-40-f3-48-f1-42_c1-12-r1-12-r1-8-r1-14&frames=2&stones=2,8&name=Toll&par=3"
-  )
+  tab = open_link("{toll}&par=3")
   expect tab.texts(css("h2")) == ["Toll"] and final_verdict(tab) == "par 11"
   make_moves(tab, "yard>AB AB>BC 2>C 8>B BC>CD CD>EF EF>GH GH>yard 2>B yard>FG FG>yard")
   expect tab.count(css(".news .earned")) == 3
@@ -56,7 +55,7 @@ test "a verdict that was on its way is never given to the next bridge" {
   tab = open_link(endless)
   tab.click("Bridges")
   expect verdict(tab) == "checking…"
-  tab.click(css("[data-bridge=mill-race]"))
+  choose(tab, "mill-race")
   wait(60s)
   expect verdict(tab) == "par 3"
 }
@@ -92,12 +91,12 @@ fn open_with_listed(keys: [Text]) -> BrowserTab {
 test "each of 101 small designs gets its verdict, and the last earns its stars" {
   set_time_limit(300s)
   tab = open_with_listed(List.filled_by(100, i => "plan={11 + i / 10}-r1-{11 + i % 10}&frames=1"))
-  tab.visit("/?plan=6-r1-6&frames=1&name=Plank")
+  tab.visit("/?{plank}")
   tab.visit("/?bridge=mill-race")
   expect own_bridges(tab).count(text => text == "par 2") == 101
   tab.reload()
   expect own_bridges(tab).count(text => text == "par 2") == 101
-  tab.click(css(".own .tile", showing: "Plank"))
+  choose(tab, plank_key)
   make_moves(tab, "yard>AB AB>yard")
   expect tab.count(css(".news .earned")) == 3
 }
@@ -110,7 +109,7 @@ test "every listed bridge gets its own verdict, however long the list is and wha
   var keys = List.filled_by(count, i => "plan={1 + i % 60}-r1-{60 - i / 60}&frames=1")
   var verdicts: List<Text> =
     List.filled_by(count, i => if i % 60 < 5 { "can't be finished" } else { "par 2" })
-  keys.insert(slow_at, "plan=30-f1-40-f3-48-f1-42_c1-12-r1-12-r1-8-r1-14&frames=2&stones=2,8")
+  keys.insert(slow_at, toll_key)
   verdicts.insert(slow_at, "par 11")
   expect own_bridges(open_with_listed(keys)).filter(text => text != "Untitled bridge") == verdicts
 }

@@ -1,8 +1,9 @@
 import test_tabs { BrowserTab, css, wait }
 import ./player {
-  copy_to_office, enter, final_verdict, make_moves, move_count, news, open_link, open_quietly,
-  press, verdict,
+  choose, copy_to_office, enter, expect_fields_clear_of_bar, final_verdict, make_moves, move_count,
+  news, open_link, open_quietly, press, verdict,
 }
+import ./samples { plank_key }
 
 with test_tabs
 
@@ -12,7 +13,7 @@ fn weights(tab: BrowserTab, letters: Str) -> Text {
 
 test "a pier that's made too light is marked, and a stone saves the design" {
   set_time_limit(120s)
-  tab = open_link("plan=6-r1-6&frames=1")
+  tab = open_link(plank_key)
   copy_to_office(tab, "Untitled bridge")
   expect final_verdict(tab) == "par 2" and tab.count(css(".overpowered")) == 0
   enter(tab, "Weight of pier A", 5)
@@ -39,8 +40,7 @@ test "a copy of Thin Ankles is edited, undone and reloaded, and the bridge itsel
   expect final_verdict(tab) == "par 5" and weights(tab, "B D") == "6 2"
   tab.reload()
   expect final_verdict(tab) == "par 5" and weights(tab, "B D") == "6 2"
-  tab.click("Bridges")
-  tab.click(css("[data-bridge=thin-ankles]"))
+  choose(tab, "thin-ankles")
   expect move_count(tab) == "2 moves" and verdict(tab) == "par 6"
 }
 
@@ -158,12 +158,7 @@ test "in a window of any size, the reason is in sight and each field is clear of
   tab.tap("Add a stone")
   reason = tab.bounding_box(css(".news .danger"))
   expect reason.y >= 0.0 and reason.y + reason.height <= F64(height)
-  tab.focus("Name")
-  while not tab.is_focused("Add a tier") {
-    tab.press("tab")
-    box = tab.bounding_box(css("main :focus"))
-    expect 0.0 <= box.y + box.height / 2.0 <= tab.bounding_box(css("footer")).y
-  }
+  expect_fields_clear_of_bar(tab)
 }
 
 test "the game's keys still pick a shape by its first letter" {

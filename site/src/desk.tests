@@ -1,32 +1,15 @@
 import test_tabs { BrowserTab, css }
-import ./player { copy_to_office, enter, make_moves, news, open_link, own_bridges, press }
+import ./player {
+  choose, copy_to_office, enter, expect_fields_clear_of_bar, listed, make_moves, news, open_link,
+  open_links, own_bridges, press, remove,
+}
+import ./samples { ford, ford_key, plank, plank_key, tuned_ford, tuned_ford_key }
 
 with test_tabs
 
-const ford = "plan=12-r1-2-r1-8-r1-2&frames=1&stones=4&name=Ford"
-const plank = "plan=6-r1-6&frames=1&name=Plank"
 const replaces_ford = "Play replaces Ford in your bridges. Rename it to keep both."
 
 fn warning(tab: BrowserTab) -> Text { tab.texts(css("footer.office .warning")).join(" ").trim() }
-
-// Reads Your bridges, and goes back to the screen that was showing.
-fn listed(tab: BrowserTab) -> Text {
-  tiles = own_bridges(tab)
-  tab.click("Close")
-  tiles.join(", ")
-}
-
-fn open_links(queries: [Str]) -> BrowserTab {
-  tab = open_link(queries[0])
-  for query in queries[1..] { tab.visit("/?{query}") }
-  tab
-}
-
-fn edit_first_listed(tab: BrowserTab) {
-  tab.click("Bridges")
-  tab.click(css(".own li:first-child .tile"))
-  tab.click("Edit")
-}
 
 // Ford is listed at par 6, and the draft continues it at par 5.
 fn tune_ford() -> BrowserTab {
@@ -40,7 +23,8 @@ fn tune_ford() -> BrowserTab {
 test "each new version takes the old one's place, and the office says so first" {
   set_time_limit(120s)
   tab = open_links([ford, plank])
-  edit_first_listed(tab)
+  choose(tab, ford_key)
+  tab.click("Edit")
   expect warning(tab) == ""
   enter(tab, "Weight of pier B", 6)
   expect warning(tab) == replaces_ford and listed(tab) == "Ford, par 6, Plank, par 2"
@@ -95,8 +79,9 @@ test "a draft goes on continuing after a reload, and the old version's link list
 
 test "a new version that's listed already keeps its own place" {
   set_time_limit(120s)
-  tab = open_links([ford, plank, "plan=12-r1-6-r1-8-r1-2&frames=1&stones=4&name=Ford"])
-  edit_first_listed(tab)
+  tab = open_links([ford, plank, tuned_ford])
+  choose(tab, ford_key)
+  tab.click("Edit")
   enter(tab, "Weight of pier B", 6)
   expect warning(tab) == replaces_ford
   tab.click("Play")
@@ -138,9 +123,11 @@ test "a draft that was replaced, and that Undo brings back, continues nothing" {
 test "a bridge that has been removed isn't replaced" {
   set_time_limit(120s)
   tab = open_links([ford, plank])
-  edit_first_listed(tab)
+  choose(tab, ford_key)
+  tab.click("Edit")
   enter(tab, "Weight of pier B", 6)
-  for target in ["Bridges", "Remove Ford", "Remove", "Close"] { tab.click(target) }
+  remove(tab, "Ford")
+  tab.click("Close")
   expect warning(tab) == ""
   tab.click("Play")
   expect listed(tab) == "Plank, par 2, Ford, par 5"
@@ -225,7 +212,8 @@ test "a copy that's just like the draft is another draft all the same" {
 test "Edit sets unplayed edits aside, and then neither Undo nor Redo brings back what continues" {
   set_time_limit(120s)
   tab = tune_ford()
-  edit_first_listed(tab)
+  choose(tab, ford_key)
+  tab.click("Edit")
   enter(tab, "Weight of pier D", 6)
   expect warning(tab) == replaces_ford
   for _ in 0..2 { tab.click("Undo") }
@@ -262,7 +250,7 @@ test "a tab that has missed a change to the list takes off nothing that it hasn'
   (heard, missed, said) = each(("Ford", "Weir", replaces_ford), ("Weir", "Ford", ""))
   tab = tune_ford()
   for name in [heard, missed] {
-    list = `{"names":{"plan=12-r1-2-r1-8-r1-2&frames=1&stones=4":"NAME"}}`.replace("NAME", name)
+    list = `{"names":{"` + ford_key + `":"` + name + `"}}`
     tab.store(:local, "designs", list, is_heard: name == heard)
   }
 
@@ -274,7 +262,7 @@ test "a tab that has missed a change to the list takes off nothing that it hasn'
 test "a draft that was saved before drafts continued anything opens, and replaces nothing" {
   set_time_limit(120s)
   tab = open_link(ford)
-  tab.store(:local, "draft", `"plan=12-r1-6-r1-8-r1-2&frames=1&stones=4&name=Ford"`)
+  tab.store(:local, "draft", "\"{tuned_ford}\"")
   tab.visit("/?office")
   expect warning(tab) == ""
   tab.click("Play")
@@ -300,12 +288,7 @@ test "in a window of any size, the warnings are in sight with the longest names 
     expect box.y >= 0.0 and box.y + box.height <= F64(height)
   }
 
-  tab.focus("Name")
-  while not tab.is_focused("Add a tier") {
-    tab.press("tab")
-    field = tab.bounding_box(css("main :focus"))
-    expect 0.0 <= field.y + field.height / 2.0 <= tab.bounding_box(css("footer")).y
-  }
+  expect_fields_clear_of_bar(tab)
 }
 
 test "a press of Play that enters a refused number gives the reason, and the next press plays" {
@@ -319,7 +302,7 @@ test "a press of Play that enters a refused number gives the reason, and the nex
   expect news(tab) == "That can't be done. A stone weighs 1 to 12."
   expect listed(tab) == "Ford, par 6"
   press(tab, "Play", is_by_finger)
-  expect tab.address() == "/?plan=12-r1-6-r1-8-r1-2&frames=1&stones=4&name=Ford"
+  expect tab.address() == "/?{tuned_ford}"
   expect listed(tab) == "Ford, par 5"
 }
 
@@ -364,7 +347,7 @@ test "a name can be cleared, and the bridge is then tuned under none" {
 
 test "a link with no name opens a listed bridge under its name, which Edit keeps" {
   set_time_limit(120s)
-  tab = open_links([ford, ford.replace("&name=Ford", "")])
+  tab = open_links([ford, ford_key])
   expect tab.texts(css("h2")) == ["Ford"] and listed(tab) == "Ford, par 6"
   tab.click("Edit")
   expect tab.value("Name") == "Ford"
@@ -404,7 +387,7 @@ test "however a bridge got its name, its game and its tile agree, and a round ad
   expect listed(tab) == "{title}, par 2"
 }
 
-const weir = "plan=12-r1-6-r1-8-r1-2&frames=1&stones=4&name=Weir"
+const weir = "{tuned_ford_key}&name=Weir"
 const renames_weir = "Play renames Weir to Ford in your bridges."
 
 test "the office says which bridge Play renames, even before the number is entered" {
@@ -422,7 +405,7 @@ test "the office says which bridge Play renames, even before the number is enter
 
 test "a draft with no name takes away the name of the bridge that it lands on, and says so" {
   set_time_limit(120s)
-  tab = open_links(["plan=7-r1-6&frames=1&name=Weir", "plan=6-r1-6&frames=1"])
+  tab = open_links(["plan=7-r1-6&frames=1&name=Weir", plank_key])
   tab.click("Edit")
   enter(tab, "Weight of pier A", 7)
   expect warning(tab)
@@ -438,7 +421,7 @@ test "a draft with no name takes away the name of the bridge that it lands on, a
 
 test "renaming a copy renames its original, which the office says though nothing is replaced" {
   set_time_limit(120s)
-  tab = open_link("plan=6-r1-6&frames=1")
+  tab = open_link(plank_key)
   copy_to_office(tab, "Untitled bridge")
   expect warning(tab) == ""
   tab.type("Name", "Ford")
@@ -450,8 +433,7 @@ test "renaming a copy renames its original, which the office says though nothing
 test "a tab that has missed a change to the list renames nothing before it has said so" {
   set_time_limit(120s)
   tab = tune_ford()
-  (own, other) = (ford.replace("&name=Ford", ""), weir.replace("&name=Weir", ""))
-  list = `{"names":{"` + own + `":"Ford","` + other + `":"Weir"}}`
+  list = `{"names":{"` + ford_key + `":"Ford","` + tuned_ford_key + `":"Weir"}}`
   tab.store(:local, "designs", list, is_heard: false)
   tab.click("Play")
   expect warning(tab) == "{replaces_ford} {renames_weir}"

@@ -1,13 +1,12 @@
 import ./levels { levels }
 import ./notation { design_at }
+import ./samples { toll }
 import ./survey { made_up_design }
 
-const toll = "plan=30-f1-40-f3-48-f1-42_c1-12-r1-12-r1-8-r1-14&frames=2&stones=2,8"
-
-test "the ticket's link is The Toll House by another name, whatever other fields it has" {
-  design = design_at("{toll}&name=Toll{each("", "&par=3", "&bridge=belfry", "&&=&x")}")
+test "the link named Toll has The Toll House's design, whatever other fields it has" {
+  design = design_at("{toll}{each("", "&par=3", "&bridge=belfry", "&&=&x")}")
   expect design.name == "Toll" and design.essence() == levels[7].design().essence()
-  expect write(design) == "{toll}&name=Toll"
+  expect write(design) == toll
 }
 
 expect write(levels[1].design()) == "plan=12-r1-2-r1-8-r1-2&frames=1&stones=4&name=Thin%20Ankles"

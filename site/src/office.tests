@@ -1,6 +1,7 @@
 import test_tabs { css }
 import ./player {
   copy_to_office, final_verdict, make_moves, move_count, news, open_link, open_quietly, own_bridges,
+  remove,
 }
 
 with test_tabs
@@ -69,9 +70,7 @@ test "removing the bridge that was last played leaves the office open" {
   set_time_limit(120s)
   tab = open_link("plan=2-r1-2&frames=1&name=Frail")
   copy_to_office(tab, "Frail")
-  tab.click("Bridges")
-  tab.click("Remove Frail")
-  tab.click("Remove")
+  remove(tab, "Frail")
   expect own_bridges(tab).is_empty() and tab.address() == "/?office"
   expect news(tab) == "Finished and without stones, 2 piers are beyond their limits: A 6/4, B 6/4."
 }

@@ -1,5 +1,5 @@
 import test_tabs { css, open_tab }
-import ./player { detail, make_moves, move_count }
+import ./player { choose, detail, make_moves, move_count }
 
 with test_tabs
 
@@ -40,15 +40,13 @@ test "a smaller bridge can be chosen with a piece in hand" {
   tab = open_tab("/?bridge=great-aqueduct")
   tab.click("stone of 10")
   tab.focus("pier O")
-  tab.click("Bridges")
-  tab.click(css("[data-bridge=mill-race]"))
+  choose(tab, "mill-race")
   expect tab.texts(css(".gauge")) == ["A 0/6", "B 0/4", "C 0/6"]
 }
 
 test "an unknown bridge gives the first, and choosing that again keeps the work" {
   tab = open_tab("/?bridge=atlantis")
   tab.click("arch AB")
-  tab.click("Bridges")
-  tab.click(css("[data-bridge=mill-race]"))
+  choose(tab, "mill-race")
   expect move_count(tab) == "1 move"
 }

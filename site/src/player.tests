@@ -11,6 +11,12 @@ pub fn open_link(query: Str, browser: Str = "tab") -> BrowserTab {
   tab
 }
 
+pub fn open_links(queries: [Str]) -> BrowserTab {
+  tab = open_link(queries[0])
+  for query in queries[1..] { tab.visit("/?{query}") }
+  tab
+}
+
 pub fn open_quietly(slug: Str) -> BrowserTab { open_link("bridge={slug}") }
 
 fn place_label(name: Str) -> Text {
@@ -65,11 +71,35 @@ pub fn final_verdict(tab: BrowserTab) -> Text {
   verdict(tab)
 }
 
+fn open_bridges(tab: BrowserTab) {
+  if tab.count(css("dialog")) == 0 { tab.click("Bridges") }
+}
+
 // Opens Bridges, and reads the player's own once they all have their verdicts.
 pub fn own_bridges(tab: BrowserTab) -> List<Text> {
-  if tab.count(css("dialog")) == 0 { tab.click("Bridges") }
+  open_bridges(tab)
   expect becomes_true(60s, () => not tab.has_text(css("dialog"), "checking…"))
   tab.texts(css(".own .tile > :is(strong, small)"))
+}
+
+// Reads Your bridges, and goes back to the screen that was showing.
+pub fn listed(tab: BrowserTab) -> Text {
+  tiles = own_bridges(tab)
+  tab.click("Close")
+  tiles.join(", ")
+}
+
+// The key is the slug of one of the twelve, or a design's key.
+pub fn choose(tab: BrowserTab, key: Str) {
+  open_bridges(tab)
+  tab.click(css("[data-bridge='{key}']"))
+}
+
+// Bridges is left open.
+pub fn remove(tab: BrowserTab, title: Str) {
+  open_bridges(tab)
+  tab.click("Remove {title}")
+  tab.click("Remove")
 }
 
 // Opens the drawing office on a copy of the bridge that has this title in the list.
@@ -85,4 +115,14 @@ pub fn enter(tab: BrowserTab, field: Str, number: Int) {
 
 pub fn press(tab: BrowserTab, target: Str, is_by_finger: Bool) {
   if is_by_finger { tab.tap(target) } else { tab.click(target) }
+}
+
+// Goes through the office's fields by Tab, and expects none to be hidden behind the bar.
+pub fn expect_fields_clear_of_bar(tab: BrowserTab) {
+  tab.focus("Name")
+  while not tab.is_focused("Add a tier") {
+    tab.press("tab")
+    field = tab.bounding_box(css("main :focus"))
+    expect 0.0 <= field.y + field.height / 2.0 <= tab.bounding_box(css("footer")).y
+  }
 }

@@ -1,5 +1,5 @@
 import test_tabs { css }
-import ./player { make_moves, move_count, news, open_link }
+import ./player { choose, make_moves, move_count, news, open_link }
 
 with test_tabs
 
@@ -42,7 +42,7 @@ test "a bad link says what's wrong, saves nothing, and offers the list of bridge
   expect tab.texts(css("main [role=alert]")) == [reason] and tab.count(css(".board")) == 0
   tab.click("Choose a bridge")
   expect tab.count(css("[data-bridge]")) == 12 and tab.stored_keys(:local) == ["sound"]
-  tab.click(css("[data-bridge=mill-race]"))
+  choose(tab, "mill-race")
   expect tab.texts(css("h2")) == ["1. The Mill Race"] and tab.address() == "/?bridge=mill-race"
 }
 

@@ -2,16 +2,11 @@ import random
 import test_tabs { BrowserTab, css }
 import ./forces { first_to_give_way }
 import ./notation { bridge }
-import ./player { carry_out, make_moves, move_count, news, open_quietly }
+import ./player { carry_out, choose, make_moves, move_count, news, open_quietly }
 import ./solver { legal_moves }
 import ./works { Works }
 
 with test_tabs
-
-fn choose(tab: BrowserTab, slug: Str) {
-  tab.click("Bridges")
-  tab.click(css("[data-bridge={slug}]"))
-}
 
 test "a half-built bridge is still there after a reload, or a look at another" {
   tab = open_quietly("thin-ankles")

@@ -3,10 +3,9 @@ import ./player {
   copy_to_office, enter, final_verdict, make_moves, move_count, open_link, open_quietly,
   own_bridges,
 }
+import ./samples { toll }
 
 with test_tabs
-
-const toll = "plan=30-f1-40-f3-48-f1-42_c1-12-r1-12-r1-8-r1-14&frames=2&stones=2,8"
 
 // Returns the query of the link, which has to be a whole one.
 fn copy_link(tab: BrowserTab) -> Text {
@@ -27,14 +26,14 @@ test "the office's link follows the draft" {
 }
 
 test "the game's link has the design, and none of the other fields that it was opened with" {
-  tab = open_link("par=3&{toll}&name=Toll#top")
-  expect copy_link(tab) == "{toll}&name=Toll"
+  tab = open_link("par=3&{toll}#top")
+  expect copy_link(tab) == toll
 }
 
 test "a link shows exactly the name that was given, in a browser with nothing saved" {
   set_time_limit(120s)
   name = each("Tom & Zoë's <b>50%</b> #1?", "a+b %41 \\ 🌉.")
-  tab = open_link("{toll}&name=Toll")
+  tab = open_link(toll)
   tab.click("Edit")
   tab.type("Name", name)
   other = open_link(copy_link(tab), browser: "other")

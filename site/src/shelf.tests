@@ -1,18 +1,12 @@
-import test_tabs { BrowserTab, css }
+import test_tabs { css }
 import ./player {
-  enter, final_verdict, make_moves, move_count, news, open_link, open_quietly, own_bridges,
+  enter, final_verdict, make_moves, move_count, news, open_link, open_quietly, own_bridges, remove,
 }
+import ./samples { plank, plank_key }
 
 with test_tabs
 
 const mortar = "plan=16-r2-6-r2-16-r2-10&frames=2"
-const single = "plan=6-r1-6&frames=1"
-
-fn remove(tab: BrowserTab, name: Str) {
-  if tab.count(css("dialog")) == 0 { tab.click("Bridges") }
-  tab.click("Remove {name}")
-  tab.click("Remove")
-}
 
 test "designs that differ only in name or the order of their stones are one bridge" {
   set_time_limit(120s)
@@ -33,8 +27,8 @@ test "designs that differ only in name or the order of their stones are one brid
 }
 
 test "a link with no name leaves the name that was last given" {
-  tab = open_link("{single}&name=One")
-  tab.visit("/?{single}")
+  tab = open_link("{plank_key}&name=One")
+  tab.visit("/?{plank_key}")
   expect own_bridges(tab) == ["One", "par 2"]
 }
 
@@ -46,7 +40,7 @@ test "a link with no name keeps its own order of stones under the listed name" {
 
 test "each listed design has its own picture, verdict and best, and opens from the list" {
   set_time_limit(120s)
-  tab = open_link("{single}&name=Stands")
+  tab = open_link("{plank_key}&name=Stands")
   make_moves(tab, "yard>AB AB>yard")
   tab.visit("/?plan=5-r1-6-p1-6&frames=1&name=Falls")
   tab.visit("/")
@@ -54,14 +48,14 @@ test "each listed design has its own picture, verdict and best, and opens from t
   expect tab.count(css(".own .rating")) == 1 and tab.count(css(".earned")) == 3
   expect tab.count(css(".own .thumbnail polygon")) == 3
   tab.click(css(".own .tile", showing: "Stands"))
-  expect tab.texts(css("h2")) == ["Stands"] and tab.address() == "/?{single}&name=Stands"
+  expect tab.texts(css("h2")) == ["Stands"] and tab.address() == "/?{plank_key}&name=Stands"
 }
 
 test "removing a bridge is asked about first, and takes its own moves and best and no other's" {
   set_time_limit(120s)
   tab = open_quietly("mill-race")
   make_moves(tab, "yard>AB")
-  for query in ["plan=7-r1-6&frames=1&name=Kept", "{single}&name=Gone"] {
+  for query in ["plan=7-r1-6&frames=1&name=Kept", "{plank_key}&name=Gone"] {
     tab.visit("/?{query}")
     make_moves(tab, "yard>AB AB>yard")
     tab.press("z")
@@ -77,14 +71,14 @@ test "removing a bridge is asked about first, and takes its own moves and best a
   expect own_bridges(tab) == ["Kept", "best 2, par 2"]
   tab.click(css(".own .tile"))
   expect move_count(tab) == "1 move"
-  tab.visit("/?{single}")
+  tab.visit("/?{plank_key}")
   expect move_count(tab) == "0 moves"
   expect own_bridges(tab) == ["Kept", "best 2, par 2", "Untitled bridge", "par 2"]
 }
 
 test "a bridge that's removed in another tab starts afresh here, and is listed again if it's played" {
   set_time_limit(120s)
-  (here, there) = (open_link("{single}&name=One"), open_link("{single}&name=Two"))
+  (here, there) = (open_link("{plank_key}&name=One"), open_link("{plank_key}&name=Two"))
   make_moves(here, "yard>AB")
   expect own_bridges(there) == ["Two", "par 2"]
   remove(there, "Two")
@@ -95,7 +89,7 @@ test "a bridge that's removed in another tab starts afresh here, and is listed a
 
 test "a finished bridge that's removed in another tab starts afresh, and can earn a new best" {
   set_time_limit(120s)
-  (here, there) = (open_link("{single}&name=Plank"), open_link("{single}&name=Plank"))
+  (here, there) = (open_link(plank), open_link(plank))
   make_moves(here, "yard>AB AB>yard")
   remove(there, "Plank")
   expect move_count(here) == "0 moves" and here.is_disabled("Undo") and here.is_disabled("Redo")
@@ -122,9 +116,9 @@ test "a tab that has missed a removal never lists the bridge as finished with no
   set_time_limit(120s)
   (attempts, count, tiles) = each(
     (`{"moves":{}}`, "0 moves", ""),
-    (`{"moves":{"` + single + `":[]}}`, "2 moves", "Plank; best 2, par 2"),
+    (`{"moves":{"` + plank_key + `":[]}}`, "2 moves", "Plank; best 2, par 2"),
   )
-  tab = open_link("{single}&name=Plank")
+  tab = open_link(plank)
   make_moves(tab, "yard>AB AB>yard")
   tab.store(:local, "attempts", attempts, is_heard: false)
   for key in ["scores", "designs"] { tab.store(:local, key, none, is_heard: false) }
@@ -136,7 +130,7 @@ test "a tab that has missed a removal never lists the bridge as finished with no
 
 test "a finished bridge that's replaced in another tab stays finished" {
   set_time_limit(120s)
-  (here, there) = (open_link("{single}&name=Plank"), open_link("{single}&name=Plank"))
+  (here, there) = (open_link(plank), open_link(plank))
   make_moves(here, "yard>AB AB>yard")
   there.click("Edit")
   enter(there, "Weight of pier A", 7)
@@ -147,7 +141,7 @@ test "a finished bridge that's replaced in another tab stays finished" {
 
 test "finishing a bridge starts it afresh in another tab, and a rename doesn't reach that tab" {
   set_time_limit(120s)
-  (here, there) = (open_link("{single}&name=Plank"), open_link("{single}&name=Plank"))
+  (here, there) = (open_link(plank), open_link(plank))
   make_moves(there, "yard>AB AB>yard")
   expect move_count(here) == "0 moves" and move_count(there) == "2 moves"
   there.click("Edit")
@@ -158,7 +152,7 @@ test "finishing a bridge starts it afresh in another tab, and a rename doesn't r
 
 test "scores and moves from before there were designs still open" {
   set_time_limit(120s)
-  tab = open_link("{single}&name=One")
+  tab = open_link("{plank_key}&name=One")
   tab.store(:local, "scores", `{"best":{"mill-race":4}}`)
   tab.store(:local, "attempts", `{"moves":{"thin-ankles":[{"carry":[{"frame":"yard"},{"at":4}]}]}}`)
   make_moves(tab, "yard>AB AB>yard")
@@ -170,11 +164,11 @@ test "scores and moves from before there were designs still open" {
 
 test "a damaged entry is left out of the list, and the others stay" {
   var shelf = Shelf {}
-  for key in ["rubble", single, "plan=61-r1-6&frames=1", "plan=06-r1-6&frames=1"] {
+  for key in ["rubble", plank_key, "plan=61-r1-6&frames=1", "plan=06-r1-6&frames=1"] {
     shelf.add(key, "a&b")
   }
 
-  expect shelf.designs().map(design => link.write(design)) == ["{single}&name=a%26b"]
+  expect shelf.designs().map(design => link.write(design)) == ["{plank_key}&name=a%26b"]
 }
 
 fn entries(shelf: Shelf) -> Text { shelf.names.map((key, name) => "{key}:{name}").join(" ") }
