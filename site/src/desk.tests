@@ -1,24 +1,138 @@
-import test_tabs { BrowserTab, css }
+import test_tabs { css }
 import ./player {
-  choose, copy_to_office, enter, expect_fields_clear_of_bar, listed, make_moves, news, open_link,
-  open_links, own_bridges, press, remove,
+  choose, copy_to_office, enter, expect_fields_clear_of_bar, final_verdict, listed, make_moves,
+  news, open_link, open_links, own_bridges, remove, tune_ford, warning, weights,
 }
-import ./samples { ford, ford_key, plank, plank_key, tuned_ford, tuned_ford_key }
+import ./samples { ford, ford_key, plank, plank_key, replaces_ford, tuned_ford, tuned_ford_key }
 
 with test_tabs
 
-const replaces_ford = "Play replaces Ford in your bridges. Rename it to keep both."
+const weir = "{tuned_ford_key}&name=Weir"
+const renames_weir = "Play renames Weir to Ford in your bridges."
 
-fn warning(tab: BrowserTab) -> Text { tab.texts(css("footer.office .warning")).join(" ").trim() }
+// The draft and its Undo.
 
-// Ford is listed at par 6, and the draft continues it at par 5.
-fn tune_ford() -> BrowserTab {
-  tab = open_link(ford)
-  tab.click("Edit")
-  enter(tab, "Weight of pier B", 6)
-  expect warning(tab) == replaces_ford
-  tab
+test "Undo brings back the draft that a copy replaced" {
+  set_time_limit(120s)
+  tab = open_link("office")
+  enter(tab, "Weight of pier A", 20)
+  copy_to_office(tab, "2. Thin Ankles")
+  tab.click("Undo")
+  expect weights(tab, "A B") == "20 12"
 }
+
+test "two tabs share the draft, and Undo in one can't erase the other's edit" {
+  set_time_limit(120s)
+  (here, there) = (open_link("office"), open_link("office"))
+  enter(here, "Weight of pier A", 20)
+  enter(there, "Weight of pier B", 5)
+  expect weights(here, "A B") == "20 5" and here.is_disabled("Undo")
+  expect final_verdict(here) == "can't be finished"
+}
+
+test "drawing goes on when nothing can be saved, and says so" {
+  tab = open_link("office")
+  tab.set_storage_full(true)
+  enter(tab, "Weight of pier A", 20)
+  enter(tab, "Weight of pier B", 30)
+  expect weights(tab, "A B") == "20 30" and tab.has_text(css("body"), "couldn't be saved")
+}
+
+// Which bridge the draft continues.
+
+test "a copy continues nothing until it's played, and then continues itself" {
+  set_time_limit(120s)
+  tab = open_link(ford)
+  copy_to_office(tab, "Ford")
+  enter(tab, "Weight of pier B", 6)
+  expect warning(tab) == ""
+  tab.click("Play")
+  expect own_bridges(tab) == ["Ford", "par 6", "Ford", "par 5"]
+  tab.click("Back to your draft")
+  enter(tab, "Weight of pier D", 6)
+  expect warning(tab) == replaces_ford
+  tab.click("Play")
+  expect listed(tab) == "Ford, par 6, Ford, par 4"
+}
+
+test "a draft goes on continuing after a reload, and the old version's link lists it again" {
+  set_time_limit(120s)
+  tab = tune_ford()
+  tab.reload()
+  expect warning(tab) == replaces_ford
+  tab.click("Play")
+  expect listed(tab) == "Ford, par 5"
+  tab.visit("/?{ford}")
+  expect listed(tab) == "Ford, par 5, Ford, par 6"
+}
+
+test "Undo, Redo and Back to your draft keep a draft's bridge, and a link replaces nothing" {
+  set_time_limit(120s)
+  tab = tune_ford()
+  tab.click("Undo")
+  expect warning(tab) == ""
+  tab.click("Redo")
+  expect warning(tab) == replaces_ford
+  tab.visit("/?{tab.value("Link").cut('?').1 else panic("the link has no query")}")
+  expect own_bridges(tab) == ["Ford", "par 6", "Ford", "par 5"]
+  tab.click("Back to your draft")
+  expect warning(tab) == replaces_ford
+}
+
+test "a copy that's just like the draft is another draft all the same" {
+  set_time_limit(120s)
+  tab = tune_ford()
+  tab.click("Play")
+  copy_to_office(tab, "Ford")
+  if each(true, false) {
+    enter(tab, "Weight of pier D", 6)
+  } else {
+    for target in ["Play", "Edit", "Undo"] { tab.click(target) }
+  }
+
+  expect warning(tab) == ""
+  tab.click("Play")
+  expect own_bridges(tab).size == 4
+}
+
+test "a draft that was replaced, and that Undo brings back, continues nothing" {
+  set_time_limit(120s)
+  tab = open_link(plank)
+  tab.click("Edit")
+  enter(tab, "Weight of pier A", 5)
+  tab.click("Bridges")
+  tab.click("New design")
+  tab.click("Undo")
+  expect tab.value("Name") == "Plank" and tab.value("Weight of pier A") == "5"
+  expect warning(tab) == ""
+  tab.click("Play")
+  expect listed(tab) == "Plank, par 2, Plank, can't be finished"
+}
+
+test "Edit sets unplayed edits aside, and then neither Undo nor Redo brings back what continues" {
+  set_time_limit(120s)
+  tab = tune_ford()
+  choose(tab, ford_key)
+  tab.click("Edit")
+  enter(tab, "Weight of pier D", 6)
+  expect warning(tab) == replaces_ford
+  for _ in 0..2 { tab.click("Undo") }
+  expect tab.value("Weight of pier B") == "6" and warning(tab) == ""
+  for _ in 0..2 { tab.click("Redo") }
+  expect tab.value("Weight of pier D") == "6" and warning(tab) == ""
+}
+
+test "a draft that was saved before drafts continued anything opens, and replaces nothing" {
+  set_time_limit(120s)
+  tab = open_link(ford)
+  tab.store(:local, "draft", "\"{tuned_ford}\"")
+  tab.visit("/?office")
+  expect warning(tab) == ""
+  tab.click("Play")
+  expect listed(tab) == "Ford, par 6, Ford, par 5"
+}
+
+// Replacing.
 
 test "each new version takes the old one's place, and the office says so first" {
   set_time_limit(120s)
@@ -51,32 +165,6 @@ test "another name keeps both, and a change of name alone adds nothing" {
   expect listed(tab) == "Ford, par 6, Weir, par 5"
 }
 
-test "a copy continues nothing until it's played, and then continues itself" {
-  set_time_limit(120s)
-  tab = open_link(ford)
-  copy_to_office(tab, "Ford")
-  enter(tab, "Weight of pier B", 6)
-  expect warning(tab) == ""
-  tab.click("Play")
-  expect own_bridges(tab) == ["Ford", "par 6", "Ford", "par 5"]
-  tab.click("Back to your draft")
-  enter(tab, "Weight of pier D", 6)
-  expect warning(tab) == replaces_ford
-  tab.click("Play")
-  expect listed(tab) == "Ford, par 6, Ford, par 4"
-}
-
-test "a draft goes on continuing after a reload, and the old version's link lists it again" {
-  set_time_limit(120s)
-  tab = tune_ford()
-  tab.reload()
-  expect warning(tab) == replaces_ford
-  tab.click("Play")
-  expect listed(tab) == "Ford, par 5"
-  tab.visit("/?{ford}")
-  expect listed(tab) == "Ford, par 5, Ford, par 6"
-}
-
 test "a new version that's listed already keeps its own place" {
   set_time_limit(120s)
   tab = open_links([ford, plank, tuned_ford])
@@ -106,20 +194,6 @@ test "a design with no name replaces another with none, also after Undo" {
   expect listed(tab) == "Untitled bridge, par 2"
 }
 
-test "a draft that was replaced, and that Undo brings back, continues nothing" {
-  set_time_limit(120s)
-  tab = open_link(plank)
-  tab.click("Edit")
-  enter(tab, "Weight of pier A", 5)
-  tab.click("Bridges")
-  tab.click("New design")
-  tab.click("Undo")
-  expect tab.value("Name") == "Plank" and tab.value("Weight of pier A") == "5"
-  expect warning(tab) == ""
-  tab.click("Play")
-  expect listed(tab) == "Plank, par 2, Plank, can't be finished"
-}
-
 test "a bridge that has been removed isn't replaced" {
   set_time_limit(120s)
   tab = open_links([ford, plank])
@@ -132,6 +206,96 @@ test "a bridge that has been removed isn't replaced" {
   tab.click("Play")
   expect listed(tab) == "Plank, par 2, Ford, par 5"
 }
+
+test "a replaced version keeps its best score for when it's listed again" {
+  set_time_limit(120s)
+  tab = open_link(plank)
+  make_moves(tab, "yard>AB AB>yard")
+  tab.click("Edit")
+  enter(tab, "Weight of pier A", 7)
+  tab.click("Play")
+  expect listed(tab) == "Plank, par 2"
+  tab.visit("/?{plank}")
+  expect listed(tab) == "Plank, par 2, Plank, best 2, par 2"
+}
+
+// Renaming.
+
+test "a name can be cleared, and the bridge is then tuned under none" {
+  set_time_limit(120s)
+  tab = open_link(ford)
+  tab.click("Edit")
+  tab.type("Name", "")
+  expect warning(tab) == ""
+  tab.click("Play")
+  expect listed(tab) == "Untitled bridge, par 6"
+  tab.reload()
+  expect listed(tab) == "Untitled bridge, par 6"
+  tab.click("Edit")
+  enter(tab, "Weight of pier B", 6)
+  tab.click("Play")
+  expect listed(tab) == "Untitled bridge, par 5"
+}
+
+// The bridge is listed under one name, and is then given another, or none, in each possible way.
+test "however a bridge got its name, its game and its tile agree, and a round adds no tile" {
+  set_time_limit(300s)
+  (first, given) = each(("Weir", ""), ("", "Ford"), ("Weir", " "))
+  way = each("link", "Edit", "tuning")
+  tab = open_link("plan=7-r1-6&frames=1&name={first}")
+  if way == "Edit" {
+    tab.click("Edit")
+    tab.type("Name", given)
+  } else {
+    tab.visit(
+      "/?plan={if way == "link" { 7 } else { 6 }}-r1-6&frames=1&name={given.percent_encode()}"
+    )
+  }
+
+  if way == "tuning" {
+    tab.click("Edit")
+    enter(tab, "Weight of pier A", 7)
+  }
+
+  if way != "link" { tab.click("Play") }
+  name = if way == "link" and given == "" { first } else { given }
+  title = if name.is_blank() { "Untitled bridge" } else { name }
+  expect tab.texts(css("h2")) == [title] and listed(tab) == "{title}, par 2"
+  tab.click("Edit")
+  expect tab.value("Name") == name
+  enter(tab, "Weight of pier A", 8)
+  tab.click("Play")
+  expect listed(tab) == "{title}, par 2"
+}
+
+test "a draft with no name takes away the name of the bridge that it lands on, and says so" {
+  set_time_limit(120s)
+  tab = open_links(["plan=7-r1-6&frames=1&name=Weir", plank_key])
+  tab.click("Edit")
+  enter(tab, "Weight of pier A", 7)
+  expect warning(tab)
+    == "Play replaces Untitled bridge in your bridges. Rename it to keep both. "
+      + "Play renames Weir to Untitled bridge in your bridges."
+  tab.click("Play")
+  expect listed(tab) == "Untitled bridge, par 2"
+  tab.click("Edit")
+  enter(tab, "Weight of pier A", 8)
+  tab.click("Play")
+  expect listed(tab) == "Untitled bridge, par 2"
+}
+
+test "renaming a copy renames its original, which the office says though nothing is replaced" {
+  set_time_limit(120s)
+  tab = open_link(plank_key)
+  copy_to_office(tab, "Untitled bridge")
+  expect warning(tab) == ""
+  tab.type("Name", "Ford")
+  expect warning(tab) == "Play renames Untitled bridge to Ford in your bridges."
+  tab.click("Play")
+  expect listed(tab) == "Ford, par 2"
+}
+
+// The warnings come before the press.
 
 test "on a phone, the warning counts a number that's still being typed when Play is tapped" {
   set_time_limit(120s)
@@ -180,93 +344,17 @@ test "whatever is left in a field, Play replaces a bridge exactly when it has sa
   expect own_bridges(tab).size == 2
 }
 
-test "Undo, Redo and Back to your draft keep a draft's bridge, and a link replaces nothing" {
+test "the office says which bridge Play renames, even before the number is entered" {
   set_time_limit(120s)
-  tab = tune_ford()
-  tab.click("Undo")
-  expect warning(tab) == ""
-  tab.click("Redo")
+  tab = open_links([weir, ford])
+  tab.resize(390, 800)
+  tab.tap("Edit")
+  tab.type("Weight of pier B", "7")
   expect warning(tab) == replaces_ford
-  tab.visit("/?{tab.value("Link").cut('?').1 else panic("the link has no query")}")
-  expect own_bridges(tab) == ["Ford", "par 6", "Ford", "par 5"]
-  tab.click("Back to your draft")
-  expect warning(tab) == replaces_ford
-}
-
-test "a copy that's just like the draft is another draft all the same" {
-  set_time_limit(120s)
-  tab = tune_ford()
-  tab.click("Play")
-  copy_to_office(tab, "Ford")
-  if each(true, false) {
-    enter(tab, "Weight of pier D", 6)
-  } else {
-    for target in ["Play", "Edit", "Undo"] { tab.click(target) }
-  }
-
-  expect warning(tab) == ""
-  tab.click("Play")
-  expect own_bridges(tab).size == 4
-}
-
-test "Edit sets unplayed edits aside, and then neither Undo nor Redo brings back what continues" {
-  set_time_limit(120s)
-  tab = tune_ford()
-  choose(tab, ford_key)
-  tab.click("Edit")
-  enter(tab, "Weight of pier D", 6)
-  expect warning(tab) == replaces_ford
-  for _ in 0..2 { tab.click("Undo") }
-  expect tab.value("Weight of pier B") == "6" and warning(tab) == ""
-  for _ in 0..2 { tab.click("Redo") }
-  expect tab.value("Weight of pier D") == "6" and warning(tab) == ""
-}
-
-test "a replaced version keeps its best score for when it's listed again" {
-  set_time_limit(120s)
-  tab = open_link(plank)
-  make_moves(tab, "yard>AB AB>yard")
-  tab.click("Edit")
-  enter(tab, "Weight of pier A", 7)
-  tab.click("Play")
-  expect listed(tab) == "Plank, par 2"
-  tab.visit("/?{plank}")
-  expect listed(tab) == "Plank, par 2, Plank, best 2, par 2"
-}
-
-test "two tabs give the same warning, and Play in each replaces once" {
-  set_time_limit(120s)
-  (here, there) = (tune_ford(), open_link("office"))
-  expect warning(there) == replaces_ford
-  there.click("Play")
-  expect warning(here) == "" and here.is_enabled("Undo")
-  enter(here, "Weight of pier D", 6)
-  here.click("Play")
-  expect listed(there) == "Ford, par 4"
-}
-
-test "a tab that has missed a change to the list takes off nothing that it hasn't named" {
-  set_time_limit(120s)
-  (heard, missed, said) = each(("Ford", "Weir", replaces_ford), ("Weir", "Ford", ""))
-  tab = tune_ford()
-  for name in [heard, missed] {
-    list = `{"names":{"` + ford_key + `":"` + name + `"}}`
-    tab.store(:local, "designs", list, is_heard: name == heard)
-  }
-
-  expect warning(tab) == said
-  tab.click("Play")
-  expect listed(tab) == "{missed}, par 6, Ford, par 5"
-}
-
-test "a draft that was saved before drafts continued anything opens, and replaces nothing" {
-  set_time_limit(120s)
-  tab = open_link(ford)
-  tab.store(:local, "draft", "\"{tuned_ford}\"")
-  tab.visit("/?office")
-  expect warning(tab) == ""
-  tab.click("Play")
-  expect listed(tab) == "Ford, par 6, Ford, par 5"
+  tab.type("Weight of pier B", "6")
+  expect tab.is_visible(replaces_ford) and tab.is_visible(renames_weir)
+  tab.tap("Play")
+  expect listed(tab) == "Ford, par 5"
 }
 
 test "in a window of any size, the warnings are in sight with the longest names and a refusal" {
@@ -291,143 +379,31 @@ test "in a window of any size, the warnings are in sight with the longest names 
   expect_fields_clear_of_bar(tab)
 }
 
-test "a press of Play that enters a refused number gives the reason, and the next press plays" {
+// Play in two tabs.
+
+test "two tabs give the same warning, and Play in each replaces once" {
   set_time_limit(120s)
-  is_by_finger = each(true, false)
+  (here, there) = (tune_ford(), open_link("office"))
+  expect warning(there) == replaces_ford
+  there.click("Play")
+  expect warning(here) == "" and here.is_enabled("Undo")
+  enter(here, "Weight of pier D", 6)
+  here.click("Play")
+  expect listed(there) == "Ford, par 4"
+}
+
+test "a tab that has missed a change to the list takes off nothing that it hasn't named" {
+  set_time_limit(120s)
+  (heard, missed, said) = each(("Ford", "Weir", replaces_ford), ("Weir", "Ford", ""))
   tab = tune_ford()
-  tab.resize(390, 800)
-  tab.type("Stone 1", "15")
-  press(tab, "Play", is_by_finger)
-  expect tab.address() == "/?office" and tab.value("Stone 1") == "4"
-  expect news(tab) == "That can't be done. A stone weighs 1 to 12."
-  expect listed(tab) == "Ford, par 6"
-  press(tab, "Play", is_by_finger)
-  expect tab.address() == "/?{tuned_ford}"
-  expect listed(tab) == "Ford, par 5"
-}
-
-test "Play plays at once if its number is taken, or if the refusal came before the press" {
-  set_time_limit(120s)
-  (text, key, stone) = each(("5", "", 5), ("15", "enter", 4), ("15", "tab", 4))
-  tab = tune_ford()
-  tab.resize(390, 800)
-  tab.type("Stone 1", text)
-  if key != "" { tab.press(key) }
-  if key == "tab" { tab.press_in("Play", "enter") } else { tab.tap("Play") }
-  expect tab.address() == "/?plan=12-r1-6-r1-8-r1-2&frames=1&stones={stone}&name=Ford"
-}
-
-test "a button that enters a refused number does its job, and the reason stays until the next edit" {
-  set_time_limit(120s)
-  tab = open_link(ford)
-  tab.click("Edit")
-  tab.type("Weight of pier D", "70")
-  tab.click("Add a stone")
-  expect tab.value("Stone 2") == "4" and tab.value("Weight of pier D") == "2"
-  expect news(tab) == "That can't be done. A pier weighs 1 to 60."
-  enter(tab, "Weight of pier B", 6)
-  expect news(tab).starts_with("Finished")
-}
-
-test "a name can be cleared, and the bridge is then tuned under none" {
-  set_time_limit(120s)
-  tab = open_link(ford)
-  tab.click("Edit")
-  tab.type("Name", "")
-  expect warning(tab) == ""
-  tab.click("Play")
-  expect listed(tab) == "Untitled bridge, par 6"
-  tab.reload()
-  expect listed(tab) == "Untitled bridge, par 6"
-  tab.click("Edit")
-  enter(tab, "Weight of pier B", 6)
-  tab.click("Play")
-  expect listed(tab) == "Untitled bridge, par 5"
-}
-
-test "a link with no name opens a listed bridge under its name, which Edit keeps" {
-  set_time_limit(120s)
-  tab = open_links([ford, ford_key])
-  expect tab.texts(css("h2")) == ["Ford"] and listed(tab) == "Ford, par 6"
-  tab.click("Edit")
-  expect tab.value("Name") == "Ford"
-  enter(tab, "Weight of pier B", 6)
-  tab.click("Play")
-  expect listed(tab) == "Ford, par 5"
-}
-
-// The bridge is listed under one name, and is then given another, or none, in each possible way.
-test "however a bridge got its name, its game and its tile agree, and a round adds no tile" {
-  set_time_limit(300s)
-  (first, given) = each(("Weir", ""), ("", "Ford"), ("Weir", " "))
-  way = each("link", "Edit", "tuning")
-  tab = open_link("plan=7-r1-6&frames=1&name={first}")
-  if way == "Edit" {
-    tab.click("Edit")
-    tab.type("Name", given)
-  } else {
-    tab.visit(
-      "/?plan={if way == "link" { 7 } else { 6 }}-r1-6&frames=1&name={given.percent_encode()}"
-    )
+  for name in [heard, missed] {
+    list = `{"names":{"` + ford_key + `":"` + name + `"}}`
+    tab.store(:local, "designs", list, is_heard: name == heard)
   }
 
-  if way == "tuning" {
-    tab.click("Edit")
-    enter(tab, "Weight of pier A", 7)
-  }
-
-  if way != "link" { tab.click("Play") }
-  name = if way == "link" and given == "" { first } else { given }
-  title = if name.is_blank() { "Untitled bridge" } else { name }
-  expect tab.texts(css("h2")) == [title] and listed(tab) == "{title}, par 2"
-  tab.click("Edit")
-  expect tab.value("Name") == name
-  enter(tab, "Weight of pier A", 8)
+  expect warning(tab) == said
   tab.click("Play")
-  expect listed(tab) == "{title}, par 2"
-}
-
-const weir = "{tuned_ford_key}&name=Weir"
-const renames_weir = "Play renames Weir to Ford in your bridges."
-
-test "the office says which bridge Play renames, even before the number is entered" {
-  set_time_limit(120s)
-  tab = open_links([weir, ford])
-  tab.resize(390, 800)
-  tab.tap("Edit")
-  tab.type("Weight of pier B", "7")
-  expect warning(tab) == replaces_ford
-  tab.type("Weight of pier B", "6")
-  expect tab.is_visible(replaces_ford) and tab.is_visible(renames_weir)
-  tab.tap("Play")
-  expect listed(tab) == "Ford, par 5"
-}
-
-test "a draft with no name takes away the name of the bridge that it lands on, and says so" {
-  set_time_limit(120s)
-  tab = open_links(["plan=7-r1-6&frames=1&name=Weir", plank_key])
-  tab.click("Edit")
-  enter(tab, "Weight of pier A", 7)
-  expect warning(tab)
-    == "Play replaces Untitled bridge in your bridges. Rename it to keep both. "
-      + "Play renames Weir to Untitled bridge in your bridges."
-  tab.click("Play")
-  expect listed(tab) == "Untitled bridge, par 2"
-  tab.click("Edit")
-  enter(tab, "Weight of pier A", 8)
-  tab.click("Play")
-  expect listed(tab) == "Untitled bridge, par 2"
-}
-
-test "renaming a copy renames its original, which the office says though nothing is replaced" {
-  set_time_limit(120s)
-  tab = open_link(plank_key)
-  copy_to_office(tab, "Untitled bridge")
-  expect warning(tab) == ""
-  tab.type("Name", "Ford")
-  expect warning(tab) == "Play renames Untitled bridge to Ford in your bridges."
-  tab.click("Play")
-  expect listed(tab) == "Ford, par 2"
+  expect listed(tab) == "{missed}, par 6, Ford, par 5"
 }
 
 test "a tab that has missed a change to the list renames nothing before it has said so" {

@@ -1,5 +1,6 @@
 // Helpers that play the page as a person would.
 import test_tabs { BrowserTab, becomes_true, css, open_blank_tab }
+import ./samples { ford, replaces_ford }
 import ./words { place_name }
 import ./works { Move, Works }
 
@@ -63,6 +64,12 @@ pub fn move_count(tab: BrowserTab) -> Text { tab.texts(css(".count strong")).joi
 
 pub fn detail(tab: BrowserTab) -> Text { tab.texts(css(".detail")).join("") }
 
+pub fn warning(tab: BrowserTab) -> Text { tab.texts(css("footer.office .warning")).join(" ").trim() }
+
+pub fn weights(tab: BrowserTab, letters: Str) -> Text {
+  letters.words().list().map(letter => tab.value("Weight of pier {letter}")).join(" ")
+}
+
 pub fn verdict(tab: BrowserTab) -> Text { tab.texts(css(".count small")).join("") }
 
 // Waits for the verdict to be worked out.
@@ -125,4 +132,13 @@ pub fn expect_fields_clear_of_bar(tab: BrowserTab) {
     field = tab.bounding_box(css("main :focus"))
     expect 0.0 <= field.y + field.height / 2.0 <= tab.bounding_box(css("footer")).y
   }
+}
+
+// Ford is listed at par 6, and the draft continues it at par 5.
+pub fn tune_ford() -> BrowserTab {
+  tab = open_link(ford)
+  tab.click("Edit")
+  enter(tab, "Weight of pier B", 6)
+  expect warning(tab) == replaces_ford
+  tab
 }

@@ -2,7 +2,11 @@ import random
 import test_tabs { BrowserTab, css }
 import ./forces { first_to_give_way }
 import ./notation { bridge }
-import ./player { carry_out, choose, make_moves, move_count, news, open_quietly }
+import ./player {
+  carry_out, choose, enter, make_moves, move_count, news, open_link, open_quietly, own_bridges,
+  remove,
+}
+import ./samples { plank, plank_key }
 import ./solver { legal_moves }
 import ./works { Works }
 
@@ -28,6 +32,53 @@ test "choosing the bridge that has just fallen leaves its last move to be undone
   tab.press("z")
   expect move_count(tab) == "1 move"
 }
+
+test "a bridge that has been finished starts afresh" {
+  tab = open_quietly("mill-race")
+  make_moves(tab, "yard>AB AB>BC BC>yard")
+  if each(true, false) { tab.reload() } else { choose(tab, "mill-race") }
+  expect move_count(tab) == "0 moves" and tab.is_disabled("Undo")
+}
+
+const frame_in_ab = `{"carry":[{"frame":"yard"},{"at":4}]}`
+
+fn save_of(slug: Str, moves: Str) -> Text { `{"moves":{"` + slug + `":[` + moves + "]}}" }
+
+test "a damaged save is followed for as far as the rules allow" {
+  (rest, count) = each(
+    (`"wait",{"carry":[{"stone":0},{"at":1}]}`, "1 move"),
+    (`{"carry":[{"stone":9},{"at":99}]}`, "1 move"),
+    ("rubble", "0 moves"),
+  )
+  tab = open_quietly("thin-ankles")
+  tab.store(:local, "attempts", save_of("thin-ankles", "{frame_in_ab},{rest}"))
+  tab.reload()
+  expect move_count(tab) == count
+}
+
+test "the game goes on when nothing can be saved, and says so" {
+  tab = open_quietly("mill-race")
+  (before, after) = each(("", "yard>AB AB>BC BC>yard"), ("yard>AB", "AB>BC BC>yard"))
+  make_moves(tab, before)
+  tab.set_storage_full(true)
+  make_moves(tab, after)
+  expect news(tab) == "The bridge stands!"
+  expect tab.has_text(css("body"), "couldn't be saved")
+}
+
+test "scores and moves from before there were designs still open" {
+  set_time_limit(120s)
+  tab = open_link("{plank_key}&name=One")
+  tab.store(:local, "scores", `{"best":{"mill-race":4}}`)
+  tab.store(:local, "attempts", `{"moves":{"thin-ankles":[{"carry":[{"frame":"yard"},{"at":4}]}]}}`)
+  make_moves(tab, "yard>AB AB>yard")
+  tab.visit("/")
+  expect tab.texts(css("h2")) == ["2. Thin Ankles"] and move_count(tab) == "1 move"
+  tab.click("Bridges")
+  expect tab.texts(css("[data-bridge=mill-race] small")) == ["best 4, par 3"]
+}
+
+// Two tabs.
 
 // `line` has the bridge after each move that still counts. It's too short to finish the bridge.
 test "whatever is played, in either of two tabs, is still there to go on with or to undo" {
@@ -64,13 +115,6 @@ fn sight_of(tab: BrowserTab) -> List<Text> {
   tab.texts(css(".gauge, .load")) + [move_count(tab), news(tab)]
 }
 
-test "a bridge that has been finished starts afresh" {
-  tab = open_quietly("mill-race")
-  make_moves(tab, "yard>AB AB>BC BC>yard")
-  if each(true, false) { tab.reload() } else { choose(tab, "mill-race") }
-  expect move_count(tab) == "0 moves" and tab.is_disabled("Undo")
-}
-
 test "play on another bridge in another tab leaves this one's hand, Redo and save alone" {
   (here, there) = (open_quietly("thin-ankles"), open_quietly("mill-race"))
   make_moves(here, "yard>AB 4>B")
@@ -90,10 +134,6 @@ test "a piece that's held is let go when another tab brings the bridge down" {
   expect here.texts(css(".culprit .gauge")) == ["B 6/4"]
 }
 
-const frame_in_ab = `{"carry":[{"frame":"yard"},{"at":4}]}`
-
-fn save_of(slug: Str, moves: Str) -> Text { `{"moves":{"` + slug + `":[` + moves + "]}}" }
-
 test "neither a move nor another tab's save is lost, though this tab hadn't heard of that" {
   (slug, count) = each(("slow-mortar", "1 move"), ("thin-ankles", "2 moves"))
   tab = open_quietly("thin-ankles")
@@ -104,24 +144,76 @@ test "neither a move nor another tab's save is lost, though this tab hadn't hear
   expect move_count(tab) == count and tab.count(css(".arch")) == 1
 }
 
-test "a damaged save is followed for as far as the rules allow" {
-  (rest, count) = each(
-    (`"wait",{"carry":[{"stone":0},{"at":1}]}`, "1 move"),
-    (`{"carry":[{"stone":9},{"at":99}]}`, "1 move"),
-    ("rubble", "0 moves"),
-  )
-  tab = open_quietly("thin-ankles")
-  tab.store(:local, "attempts", save_of("thin-ankles", "{frame_in_ab},{rest}"))
-  tab.reload()
-  expect move_count(tab) == count
+test "finishing a bridge starts it afresh in another tab, and a rename doesn't reach that tab" {
+  set_time_limit(120s)
+  (here, there) = (open_link(plank), open_link(plank))
+  make_moves(there, "yard>AB AB>yard")
+  expect move_count(here) == "0 moves" and move_count(there) == "2 moves"
+  there.click("Edit")
+  there.type("Name", "Weir")
+  there.click("Play")
+  expect here.texts(css("h2")) == ["Plank"] and own_bridges(here) == ["Weir", "best 2, par 2"]
 }
 
-test "the game goes on when nothing can be saved, and says so" {
-  tab = open_quietly("mill-race")
-  (before, after) = each(("", "yard>AB AB>BC BC>yard"), ("yard>AB", "AB>BC BC>yard"))
-  make_moves(tab, before)
-  tab.set_storage_full(true)
-  make_moves(tab, after)
-  expect news(tab) == "The bridge stands!"
-  expect tab.has_text(css("body"), "couldn't be saved")
+test "a finished bridge that's replaced in another tab stays finished" {
+  set_time_limit(120s)
+  (here, there) = (open_link(plank), open_link(plank))
+  make_moves(here, "yard>AB AB>yard")
+  there.click("Edit")
+  enter(there, "Weight of pier A", 7)
+  there.click("Play")
+  expect own_bridges(there) == ["Plank", "par 2"]
+  expect news(here) == "The bridge stands!" and move_count(here) == "2 moves"
+}
+
+test "a bridge that's removed in another tab starts afresh here, and is listed again if it's played" {
+  set_time_limit(120s)
+  (here, there) = (open_link("{plank_key}&name=One"), open_link("{plank_key}&name=Two"))
+  make_moves(here, "yard>AB")
+  expect own_bridges(there) == ["Two", "par 2"]
+  remove(there, "Two")
+  expect move_count(here) == "0 moves" and own_bridges(there).is_empty()
+  make_moves(here, "yard>AB")
+  expect own_bridges(there) == ["One", "par 2"]
+}
+
+test "a finished bridge that's removed in another tab starts afresh, and can earn a new best" {
+  set_time_limit(120s)
+  (here, there) = (open_link(plank), open_link(plank))
+  make_moves(here, "yard>AB AB>yard")
+  remove(there, "Plank")
+  expect move_count(here) == "0 moves" and here.is_disabled("Undo") and here.is_disabled("Redo")
+  expect own_bridges(there).is_empty()
+  make_moves(here, "yard>AB AB>yard")
+  expect own_bridges(there) == ["Plank", "best 2, par 2"]
+}
+
+// It's built, finished or fallen, and then each key leaves something else to undo or redo.
+test "whatever state its game is in, a bridge that's removed in another tab starts afresh" {
+  set_time_limit(300s)
+  moves = each("yard>AB", "yard>AB 1>A AB>yard", "yard>AB AB>yard")
+  keys = each("", "z z z", "r")
+  (here, there) = (open_link("plan=5-r1-6&frames=1&stones=1"), open_quietly("mill-race"))
+  make_moves(here, moves)
+  for key in keys.words() { here.press(key) }
+  remove(there, "Untitled bridge")
+  expect move_count(here) == "0 moves" and here.is_disabled("Undo") and here.is_disabled("Redo")
+  expect own_bridges(there).is_empty()
+}
+
+// The tab hears of nothing. In the second case, the bridge has since been opened and started over.
+test "a tab that has missed a removal never lists the bridge as finished with no best" {
+  set_time_limit(120s)
+  (save, count, tiles) = each(
+    (`{"moves":{}}`, "0 moves", ""),
+    (`{"moves":{"` + plank_key + `":[]}}`, "2 moves", "Plank; best 2, par 2"),
+  )
+  tab = open_link(plank)
+  make_moves(tab, "yard>AB AB>yard")
+  tab.store(:local, "attempts", save, is_heard: false)
+  for key in ["scores", "designs"] { tab.store(:local, key, none, is_heard: false) }
+  for key in ["z", "y"] { tab.press(key) }
+  expect move_count(tab) == count
+  tab.visit("/")
+  expect own_bridges(tab).join("; ") == tiles
 }

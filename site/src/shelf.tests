@@ -1,8 +1,9 @@
 import test_tabs { css }
 import ./player {
-  enter, final_verdict, make_moves, move_count, news, open_link, open_quietly, own_bridges, remove,
+  enter, final_verdict, listed, make_moves, move_count, open_link, open_links, open_quietly,
+  own_bridges, remove,
 }
-import ./samples { plank, plank_key }
+import ./samples { ford, ford_key, plank_key }
 
 with test_tabs
 
@@ -30,6 +31,17 @@ test "a link with no name leaves the name that was last given" {
   tab = open_link("{plank_key}&name=One")
   tab.visit("/?{plank_key}")
   expect own_bridges(tab) == ["One", "par 2"]
+}
+
+test "a link with no name opens a listed bridge under its name, which Edit keeps" {
+  set_time_limit(120s)
+  tab = open_links([ford, ford_key])
+  expect tab.texts(css("h2")) == ["Ford"] and listed(tab) == "Ford, par 6"
+  tab.click("Edit")
+  expect tab.value("Name") == "Ford"
+  enter(tab, "Weight of pier B", 6)
+  tab.click("Play")
+  expect listed(tab) == "Ford, par 5"
 }
 
 test "a link with no name keeps its own order of stones under the listed name" {
@@ -74,92 +86,6 @@ test "removing a bridge is asked about first, and takes its own moves and best a
   tab.visit("/?{plank_key}")
   expect move_count(tab) == "0 moves"
   expect own_bridges(tab) == ["Kept", "best 2, par 2", "Untitled bridge", "par 2"]
-}
-
-test "a bridge that's removed in another tab starts afresh here, and is listed again if it's played" {
-  set_time_limit(120s)
-  (here, there) = (open_link("{plank_key}&name=One"), open_link("{plank_key}&name=Two"))
-  make_moves(here, "yard>AB")
-  expect own_bridges(there) == ["Two", "par 2"]
-  remove(there, "Two")
-  expect move_count(here) == "0 moves" and own_bridges(there).is_empty()
-  make_moves(here, "yard>AB")
-  expect own_bridges(there) == ["One", "par 2"]
-}
-
-test "a finished bridge that's removed in another tab starts afresh, and can earn a new best" {
-  set_time_limit(120s)
-  (here, there) = (open_link(plank), open_link(plank))
-  make_moves(here, "yard>AB AB>yard")
-  remove(there, "Plank")
-  expect move_count(here) == "0 moves" and here.is_disabled("Undo") and here.is_disabled("Redo")
-  expect own_bridges(there).is_empty()
-  make_moves(here, "yard>AB AB>yard")
-  expect own_bridges(there) == ["Plank", "best 2, par 2"]
-}
-
-// It's built, finished or fallen, and then each key leaves something else to undo or redo.
-test "whatever state its game is in, a bridge that's removed in another tab starts afresh" {
-  set_time_limit(300s)
-  moves = each("yard>AB", "yard>AB 1>A AB>yard", "yard>AB AB>yard")
-  keys = each("", "z z z", "r")
-  (here, there) = (open_link("plan=5-r1-6&frames=1&stones=1"), open_quietly("mill-race"))
-  make_moves(here, moves)
-  for key in keys.words() { here.press(key) }
-  remove(there, "Untitled bridge")
-  expect move_count(here) == "0 moves" and here.is_disabled("Undo") and here.is_disabled("Redo")
-  expect own_bridges(there).is_empty()
-}
-
-// The tab hears of nothing. In the second case, the bridge has since been opened and started over.
-test "a tab that has missed a removal never lists the bridge as finished with no best" {
-  set_time_limit(120s)
-  (attempts, count, tiles) = each(
-    (`{"moves":{}}`, "0 moves", ""),
-    (`{"moves":{"` + plank_key + `":[]}}`, "2 moves", "Plank; best 2, par 2"),
-  )
-  tab = open_link(plank)
-  make_moves(tab, "yard>AB AB>yard")
-  tab.store(:local, "attempts", attempts, is_heard: false)
-  for key in ["scores", "designs"] { tab.store(:local, key, none, is_heard: false) }
-  for key in ["z", "y"] { tab.press(key) }
-  expect move_count(tab) == count
-  tab.visit("/")
-  expect own_bridges(tab).join("; ") == tiles
-}
-
-test "a finished bridge that's replaced in another tab stays finished" {
-  set_time_limit(120s)
-  (here, there) = (open_link(plank), open_link(plank))
-  make_moves(here, "yard>AB AB>yard")
-  there.click("Edit")
-  enter(there, "Weight of pier A", 7)
-  there.click("Play")
-  expect own_bridges(there) == ["Plank", "par 2"]
-  expect news(here) == "The bridge stands!" and move_count(here) == "2 moves"
-}
-
-test "finishing a bridge starts it afresh in another tab, and a rename doesn't reach that tab" {
-  set_time_limit(120s)
-  (here, there) = (open_link(plank), open_link(plank))
-  make_moves(there, "yard>AB AB>yard")
-  expect move_count(here) == "0 moves" and move_count(there) == "2 moves"
-  there.click("Edit")
-  there.type("Name", "Weir")
-  there.click("Play")
-  expect here.texts(css("h2")) == ["Plank"] and own_bridges(here) == ["Weir", "best 2, par 2"]
-}
-
-test "scores and moves from before there were designs still open" {
-  set_time_limit(120s)
-  tab = open_link("{plank_key}&name=One")
-  tab.store(:local, "scores", `{"best":{"mill-race":4}}`)
-  tab.store(:local, "attempts", `{"moves":{"thin-ankles":[{"carry":[{"frame":"yard"},{"at":4}]}]}}`)
-  make_moves(tab, "yard>AB AB>yard")
-  tab.visit("/")
-  expect tab.texts(css("h2")) == ["2. Thin Ankles"] and move_count(tab) == "1 move"
-  tab.click("Bridges")
-  expect tab.texts(css("[data-bridge=mill-race] small")) == ["best 4, par 3"]
 }
 
 test "a damaged entry is left out of the list, and the others stay" {
