@@ -1,7 +1,8 @@
 import test_tabs { css }
 import ./player {
   choose, copy_to_office, enter, expect_fields_clear_of_bar, final_verdict, listed, make_moves,
-  news, open_link, open_links, own_bridges, remove, tune_ford, warning, weights,
+  move_count, news, open_link, open_links, open_quietly, own_bridges, remove, tune_ford, warning,
+  weights,
 }
 import ./samples { ford, ford_key, plank, plank_key, replaces_ford, tuned_ford, tuned_ford_key }
 
@@ -19,6 +20,33 @@ test "Undo brings back the draft that a copy replaced" {
   copy_to_office(tab, "2. Thin Ankles")
   tab.click("Undo")
   expect weights(tab, "A B") == "20 12"
+}
+
+test "each spell of typing a name is one step to undo, and Play or another edit ends it" {
+  set_time_limit(120s)
+  tab = open_link(ford)
+  tab.click("Edit")
+  tab.type("Name", "Weir")
+  tab.click("Play")
+  tab.click("Edit")
+  tab.type("Name", "Mill")
+  enter(tab, "Weight of pier B", 6)
+  tab.type("Name", "Race")
+  for (name, weight) in [("Mill", "6"), ("Mill", "2"), ("Weir", "2"), ("Ford", "2")] {
+    tab.click("Undo")
+    expect tab.value("Name") == name and weights(tab, "B") == weight
+  }
+
+  expect tab.is_disabled("Undo")
+}
+
+// With nothing saved, the draft already looks like this design.
+test "Edit leaves a draft to go back to, even of a design that's just like a new one" {
+  set_time_limit(120s)
+  tab = open_link("plan=12-r1-12&frames=1")
+  tab.click("Edit")
+  tab.click("Bridges")
+  expect tab.is_visible("Back to your draft")
 }
 
 test "two tabs share the draft, and Undo in one can't erase the other's edit" {
@@ -130,6 +158,32 @@ test "a draft that was saved before drafts continued anything opens, and replace
   expect warning(tab) == ""
   tab.click("Play")
   expect listed(tab) == "Ford, par 6, Ford, par 5"
+}
+
+// An empty key is how a draft that continues nothing is saved.
+test "saved scores, moves, designs and a draft all open, with the bridge that the draft continues" {
+  set_time_limit(120s)
+  (earlier, said, tiles) = each(
+    (ford_key, replaces_ford, "Plank, best 2, par 2, Ford, par 5"),
+    ("", "", "Plank, best 2, par 2, Ford, par 6, Ford, par 5"),
+  )
+  tab = open_quietly("mill-race")
+  for (key, text) in [
+    ("scores", `{"best":{"PLANK":2}}`),
+    ("attempts", `{"moves":{"PLANK":[],"FORD":[{"carry":[{"frame":"yard"},{"at":4}]}]}}`),
+    ("designs", `{"names":{"PLANK":"Plank","FORD":"Ford"}}`),
+  ] {
+    tab.store(:local, key, text.replace("PLANK", plank_key).replace("FORD", ford_key))
+  }
+
+  tab.store(:local, "draft", "\"{tuned_ford}\"")
+  tab.store(:local, "continues", "\"{earlier}\"")
+  tab.visit("/?office")
+  expect weights(tab, "B") == "6" and warning(tab) == said
+  tab.click("Play")
+  expect listed(tab) == tiles
+  tab.visit("/?{ford}")
+  expect move_count(tab) == "1 move"
 }
 
 // Replacing.
@@ -416,4 +470,16 @@ test "a tab that has missed a change to the list renames nothing before it has s
   expect listed(tab) == "Ford, par 6, Weir, par 5"
   tab.click("Play")
   expect listed(tab) == "Ford, par 5"
+}
+
+test "Edit continues the version that its tab shows, even if another tab has replaced it" {
+  set_time_limit(120s)
+  (here, there) = (open_link(ford), tune_ford())
+  there.click("Play")
+  here.click("Edit")
+  expect weights(here, "B") == "2"
+  enter(here, "Weight of pier B", 7)
+  expect warning(here) == ""
+  here.click("Play")
+  expect listed(here) == "Ford, par 5, Ford, par 5"
 }

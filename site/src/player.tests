@@ -64,7 +64,9 @@ pub fn move_count(tab: BrowserTab) -> Text { tab.texts(css(".count strong")).joi
 
 pub fn detail(tab: BrowserTab) -> Text { tab.texts(css(".detail")).join("") }
 
-pub fn warning(tab: BrowserTab) -> Text { tab.texts(css("footer.office .warning")).join(" ").trim() }
+pub fn warning(tab: BrowserTab) -> Text {
+  tab.texts(css("footer.office .warning")).join(" ").trim()
+}
 
 pub fn weights(tab: BrowserTab, letters: Str) -> Text {
   letters.words().list().map(letter => tab.value("Weight of pier {letter}")).join(" ")

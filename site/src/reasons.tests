@@ -92,6 +92,26 @@ test "Play plays at once if its number is taken, or if the refusal came before t
   expect tab.address() == "/?plan=12-r1-6-r1-8-r1-2&frames=1&stones={stone}&name=Ford"
 }
 
+test "a reason that was given before the press isn't repeated, and is gone after Play and Edit" {
+  set_time_limit(120s)
+  reason = "That can't be done. A pier weighs 1 to 60."
+  tab = open_link(ford)
+  tab.click("Edit")
+  enter(tab, "Weight of pier D", 70)
+  expect news(tab) == reason
+  tab.click("Rules")
+  expect not tab.has_text(css("dialog"), reason)
+  tab.click("Close")
+  expect news(tab) == reason
+  tab.click("Play")
+  expect tab.address() == "/?{ford}"
+  tab.click("Ledger")
+  expect not tab.has_text(css("dialog"), reason)
+  tab.click("Close")
+  tab.click("Edit")
+  expect news(tab) == "Finished and without stones, one pier is beyond its limit: D 6/4."
+}
+
 test "a button that enters a refused number does its job, and the reason stays until the next edit" {
   set_time_limit(120s)
   tab = open_link(ford)

@@ -1,5 +1,6 @@
 import test_tabs { css }
-import ./player { choose, make_moves, move_count, news, open_link }
+import ./player { choose, make_moves, move_count, news, open_link, open_quietly, own_bridges }
+import ./samples { ford, plank }
 
 with test_tabs
 
@@ -53,4 +54,29 @@ test "keys do nothing to the bridge that's hidden behind a bad link" {
   tab.press(each("z", "r"))
   tab.visit("/?bridge=mill-race&frames=2")
   expect move_count(tab) == "1 move"
+}
+
+test "an address that asks for two things opens a plan first, then the office, then a bridge" {
+  set_time_limit(120s)
+  (query, shown) = each(
+    ("office&{plank}", "Plank"),
+    ("office&bridge=belfry", "The drawing office"),
+    ("office&frames=1", "This link can't be opened It has no plan."),
+    ("bridge=thin-ankles&stones=9", "2. Thin Ankles"),
+  )
+  expect open_link(query).texts(css("h2, main [role=alert]")).join(" ") == shown
+}
+
+test "removing the bridge that's being played opens the first unfinished one, with empty hands" {
+  set_time_limit(120s)
+  tab = open_quietly("mill-race")
+  make_moves(tab, "yard>AB AB>BC BC>yard")
+  tab.visit("/?{ford}")
+  tab.click("stone of 4")
+  expect tab.count(css(".target[aria-pressed=true]")) == 1
+  player.remove(tab, "Ford")
+  tab.click("Close")
+  expect tab.texts(css("h2")) == ["2. Thin Ankles"] and tab.address() == "/?bridge=thin-ankles"
+  expect move_count(tab) == "0 moves" and tab.count(css(".target[aria-pressed=true]")) == 0
+  expect own_bridges(tab).is_empty()
 }

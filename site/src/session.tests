@@ -3,10 +3,10 @@ import test_tabs { BrowserTab, css }
 import ./forces { first_to_give_way }
 import ./notation { bridge }
 import ./player {
-  carry_out, choose, enter, make_moves, move_count, news, open_link, open_quietly, own_bridges,
-  remove,
+  carry_out, choose, enter, listed, make_moves, move_count, news, open_link, open_quietly,
+  own_bridges, remove, tune_ford,
 }
-import ./samples { plank, plank_key }
+import ./samples { ford, ford_key, plank, plank_key }
 import ./solver { legal_moves }
 import ./works { Works }
 
@@ -31,6 +31,23 @@ test "choosing the bridge that has just fallen leaves its last move to be undone
   choose(tab, "thin-ankles")
   tab.press("z")
   expect move_count(tab) == "1 move"
+}
+
+test "Redo lasts until another bridge is chosen, though this one is chosen again or renamed" {
+  set_time_limit(120s)
+  tab = open_link(ford)
+  make_moves(tab, "yard>AB 4>B")
+  tab.click("Undo")
+  choose(tab, ford_key)
+  expect move_count(tab) == "1 move" and tab.is_enabled("Redo")
+  tab.click("Edit")
+  tab.type("Name", "Weir")
+  tab.click("Play")
+  expect move_count(tab) == "1 move" and tab.is_enabled("Redo")
+  choose(tab, "mill-race")
+  choose(tab, ford_key)
+  expect tab.texts(css("h2")) == ["Weir"]
+  expect move_count(tab) == "1 move" and tab.is_disabled("Redo")
 }
 
 test "a bridge that has been finished starts afresh" {
@@ -153,6 +170,22 @@ test "finishing a bridge starts it afresh in another tab, and a rename doesn't r
   there.type("Name", "Weir")
   there.click("Play")
   expect here.texts(css("h2")) == ["Plank"] and own_bridges(here) == ["Weir", "best 2, par 2"]
+}
+
+test "a version that's replaced in another tab keeps its moves, and only a move lists it again" {
+  set_time_limit(120s)
+  here = open_link(ford)
+  make_moves(here, "yard>AB")
+  there = tune_ford()
+  there.click("Play")
+  expect move_count(here) == "1 move" and listed(there) == "Ford, par 5"
+  make_moves(here, "4>CD")
+  expect news(here) == "A stone can only go on a pier that's been built, or back to the yard."
+  expect listed(there) == "Ford, par 5"
+  here.press("escape")
+  make_moves(here, "4>B")
+  expect move_count(here) == "2 moves" and listed(there) == "Ford, par 5, Ford, par 6"
+  expect move_count(there) == "0 moves"
 }
 
 test "a finished bridge that's replaced in another tab stays finished" {

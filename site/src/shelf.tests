@@ -1,6 +1,6 @@
 import test_tabs { css }
 import ./player {
-  enter, final_verdict, listed, make_moves, move_count, open_link, open_links, open_quietly,
+  choose, enter, final_verdict, listed, make_moves, move_count, open_link, open_links, open_quietly,
   own_bridges, remove,
 }
 import ./samples { ford, ford_key, plank_key }
@@ -48,6 +48,21 @@ test "a link with no name keeps its own order of stones under the listed name" {
   tab = open_link("{mortar}&stones=6,10&name=One")
   tab.visit("/?{mortar}&stones=10,6")
   expect tab.value("Link").ends_with("?{mortar}&stones=10,6&name=One")
+}
+
+test "choosing a tile with no name leaves a name that this tab hasn't heard of" {
+  set_time_limit(120s)
+  tab = open_link(plank_key)
+  tab.store(:local, "designs", `{"names":{"` + plank_key + `":"Weir"}}`, is_heard: false)
+  choose(tab, plank_key)
+  expect listed(tab) == "Weir, par 2"
+}
+
+test "a link with no name opens with none if the saved name is too long to be one" {
+  tab = open_quietly("mill-race")
+  tab.store(:local, "designs", `{"names":{"` + plank_key + `":"` + "x".repeat(41) + `"}}`)
+  tab.visit("/?{plank_key}")
+  expect tab.texts(css("h2")) == ["Untitled bridge"]
 }
 
 test "each listed design has its own picture, verdict and best, and opens from the list" {
