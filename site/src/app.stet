@@ -10,6 +10,7 @@ import ./desk
 import ./help { Help }
 import ./ledger { Ledger }
 import ./levels { levels }
+import ./listing
 import ./office { Office }
 import ./picker { Picker }
 import ./screens
@@ -31,7 +32,7 @@ fn designs_in_sight() -> List<Design> {
   var designs = List<Design>()
   if screens.screen is :game and session.bridge is :drawn(design) { designs.push(design) }
   if screens.screen is :office { designs.push(desk.draft) }
-  if @open_sheet == :bridges { designs.extend(session.designs) }
+  if @open_sheet == :bridges { designs.extend(listing.designs) }
   designs
 }
 

@@ -5,7 +5,7 @@ import ./design { Design, Flaw }
 import ./edits { Edit, edited, new_design }
 import ./forces { forces_in }
 import ./link
-import ./session
+import ./listing
 import ./works { Works }
 
 // It's saved as its link, so it's held to the same limits when it's read.
@@ -25,14 +25,14 @@ live continued = storage.slot("continues", "")
 var foreseen: Design? = none
 
 // The key of the listed bridge that Play would replace.
-pub live replaced: Text? = if session.gives_way(@continued.value, @foreseen else @draft) {
+pub live replaced: Text? = if listing.gives_way(@continued.value, @foreseen else @draft) {
   @continued.value
 } else {
   none
 }
 
 // The present name of another listed bridge, which Play would give the draft's.
-pub live renamed = session.lost_name(@continued.value, @foreseen else @draft)
+pub live renamed = listing.lost_name(@continued.value, @foreseen else @draft)
 
 // Drafts are numbered as they're begun, so that Undo can tell an edit from a change of draft.
 data Version { design: Design, number: Int }

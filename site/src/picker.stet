@@ -9,8 +9,10 @@ import ./desk
 import ./edits { new_design }
 import ./layout { Layout }
 import ./levels { levels }
+import ./listing
 import ./panel { Panel }
 import ./rating { Rating }
+import ./scoreboard
 import ./scores { stars }
 import ./screens
 import ./session
@@ -33,18 +35,18 @@ pub view Picker(on.choose: Bridge, on.draw: Design, on.resume, on.close) {
     </ol>
     <h3>"Your bridges"</h3>
     <ol class="own" tabindex="-1">
-      for design in session.designs key Bridge.drawn(design).key() {
+      for design in listing.designs key Bridge.drawn(design).key() {
         <Tile bridge={:drawn(design)} on.choose={on.choose(value)} on.draw={on.draw(value)}/>
       }
     </ol>
-    if session.designs.is_empty() {
+    if listing.designs.is_empty() {
       <p class="muted">"A design is listed here once you've played it, or opened its link."</p>
     }
   </Panel>
 }
 
 view Tile(bridge: Bridge, on.choose: Bridge, on.draw: Design) {
-  live best = session.saved.value.best.get(bridge.key())
+  live best = scoreboard.best_on(bridge)
   live verdict = verdict_for(bridge)
 
   <li>

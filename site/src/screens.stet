@@ -5,6 +5,8 @@ import ./design { Design }
 import ./desk
 import ./hand
 import ./link { Reading }
+import ./listing
+import ./scoreboard
 import ./session
 
 pub type Screen = game | office | bad_link(reason: Text)
@@ -30,8 +32,11 @@ pub fn linked() -> Reading? {
   link.read(try router.url.cut('#').0.cut('?').1)
 }
 
+task list_opening_bridge { listing.add(session.bridge) }
+
 pub fn play(bridge: Bridge) {
   hand.go_to(bridge)
+  listing.add(bridge)
   @screen = :game
   router.replace(bridge.address())
 }
@@ -43,9 +48,9 @@ pub fn play_draft() {
   // Only a bridge that the office has warned of can go or be renamed, whatever another tab has
   // saved since. If a rename is news, the office stays to say so.
   (replaced, renamed) = (copy desk.replaced, copy desk.renamed)
-  session.read_list_again()
+  listing.read_again()
   if desk.renamed is not none and desk.renamed != renamed { return }
-  session.shelve_version(replaced else "", desk.draft)
+  listing.add_version(replaced else "", desk.draft)
   desk.continue_from(desk.draft)
   play(:drawn(desk.draft))
 }
@@ -76,11 +81,13 @@ fn show_office() {
 pub fn remove(bridge: Bridge) {
   if session.bridge.key() == bridge.key() {
     if @screen is :game {
-      play(session.first_unfinished())
+      play(scoreboard.first_unfinished())
     } else {
-      hand.go_to(session.first_unfinished())
+      hand.go_to(scoreboard.first_unfinished())
     }
   }
 
-  session.forget(bridge.key())
+  session.forget_moves(bridge.key())
+  scoreboard.forget(bridge.key())
+  listing.forget(bridge.key())
 }

@@ -6,23 +6,17 @@ import ./attempts { Attempts, moves_to_keep, resume }
 import ./bridge { Bridge }
 import ./checker { verdict_for }
 import ./collapse { collapse_of }
-import ./design { Design }
-import ./edits { edited }
 import ./game { Game }
 import ./hand
 import ./layout { Layout }
 import ./levels { levels }
-import ./link
-import ./scores { Scores }
+import ./listing
+import ./scoreboard
 import ./screens
-import ./shelf { Shelf }
 import ./sound
 import ./works { Move }
 
-pub live saved = storage.slot("scores", Scores {})
 live attempts = storage.slot("attempts", Attempts {}, on.outside_change: follow_other_tab())
-live shelf = storage.slot("designs", Shelf {})
-pub live designs = @shelf.value.designs()
 
 pub var bridge = opening_bridge()
 pub live verdict = verdict_for(@bridge)
@@ -42,72 +36,33 @@ pub live is_building = @outcome is :building
 
 // The address may name a bridge. Otherwise it's the first that hasn't been finished.
 fn opening_bridge() -> Bridge {
-  if screens.linked() is some(:design(design)) { return :drawn(with_listed_name(design)) }
+  if screens.linked() is some(:design(design)) { return :drawn(listing.with_listed_name(design)) }
   slug = router.query("bridge")
   if levels.find_where(listed => listed.slug == slug) is some(index) { return :level(index) }
-  first_unfinished()
-}
-
-// A link with no name is for the bridge as it's listed.
-fn with_listed_name(design: Design) -> Design {
-  if design.name != "" { return design }
-  listed = @designs.first_where(it => it.essence() == design.essence()) else return design
-  edited(design, :rename(listed.name)) catch _ { panic("a listed name is too long") }
-}
-
-pub fn first_unfinished() -> Bridge {
-  :level(levels.find_where(listed => not @saved.value.best.has(listed.slug)) else 0)
-}
-
-task shelve_opening_bridge { shelve() }
-
-fn shelve() {
-  :drawn(design) = @bridge else return
-  (key, name) = (@bridge.key(), copy design.name)
-  @shelf.change(it => it.add(key, name))
-}
-
-pub fn gives_way(earlier: Str, design: Design) -> Bool {
-  @shelf.value.gives_way(earlier, link.key_for(design), design.name)
-}
-
-pub fn lost_name(earlier: Str, design: Design) -> Text? {
-  @shelf.value.lost_name(earlier, link.key_for(design), design.name)
-}
-
-pub fn read_list_again() { @shelf.read_again() }
-
-// The earlier version keeps its moves and its best score, for when its link is opened again.
-pub fn shelve_version(earlier: Str, design: Design) {
-  @shelf.change(it => it.add_version(earlier, link.key_for(design), design.name))
-}
-
-pub fn forget(key: Str) {
-  @attempts.change(it => it.forget(key))
-  @saved.change(it => it.forget(key))
-  @shelf.change(it => it.forget(key))
+  scoreboard.first_unfinished()
 }
 
 fn saved_attempt() -> (Game, undo.History<Game>) {
   resume(@bridge.start(), @attempts.value.moves_on(@bridge.key()))
 }
 
-// Every step goes through here, so that it's saved. A tab that was asleep catches up first.
+pub fn forget_moves(key: Str) { @attempts.change(it => it.forget(key)) }
+
+// Every move, Undo, Redo and fresh start goes through here. A tab that was asleep catches up first.
 fn take_step(step: fn()) {
   @attempts.read_again()
   before = copy @game
   step()
-  if @game == before { return }
+  if @game != before { save_progress() }
+}
+
+// Saves the moves, the score if they finish the bridge, and the bridge's place in the list, which
+// another tab may have taken away.
+fn save_progress() {
   (key, moves) = (@bridge.key(), moves_to_keep(@game))
   @attempts.change(it => it.keep(key, moves))
-  if @outcome is :finished {
-    score = @game.moves.size
-    @saved.change(it => it.record(key, score))
-  }
-
-  // Another tab may have removed or replaced this bridge, and one that's being played is listed.
-  @shelf.read_again()
-  if not @shelf.value.names.has(key) { shelve() }
+  if @outcome is :finished { scoreboard.record(key, @game.moves.size) }
+  listing.add_if_missing(@bridge)
 }
 
 // Otherwise the next move or Undo here would erase what was built there.
@@ -126,7 +81,6 @@ pub fn open(chosen: Bridge) {
   is_being_built = chosen.key() == @bridge.key() and @outcome is not :finished
   @bridge = chosen
   if not is_being_built { (@game, @history) = saved_attempt() }
-  shelve()
 }
 
 // Does nothing if the move isn't allowed.

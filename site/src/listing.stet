@@ -1,0 +1,48 @@
+// The list of the player's own bridges, as it's kept in the browser. Its rules are in shelf.stet.
+import storage
+import ./bridge { Bridge }
+import ./design { Design }
+import ./edits { edited }
+import ./link { key_for }
+import ./shelf { Shelf }
+
+live shelf = storage.slot("designs", Shelf {})
+
+pub live designs = @shelf.value.designs()
+
+// A tab that was asleep may have missed a change.
+pub fn read_again() { @shelf.read_again() }
+
+// A link with no name is for the bridge as it's listed.
+pub fn with_listed_name(design: Design) -> Design {
+  if design.name != "" { return design }
+  listed = @designs.first_where(it => it.essence() == design.essence()) else return design
+  edited(design, :rename(listed.name)) catch _ { panic("a listed name is too long") }
+}
+
+// Does nothing for one of the twelve.
+pub fn add(bridge: Bridge) {
+  :drawn(design) = bridge else return
+  @shelf.change(it => it.add(bridge.key(), design.name))
+}
+
+// Unlike `add`, this never renames a bridge.
+pub fn add_if_missing(bridge: Bridge) {
+  read_again()
+  if not @shelf.value.names.has(bridge.key()) { add(bridge) }
+}
+
+pub fn forget(key: Str) { @shelf.change(it => it.forget(key)) }
+
+// The earlier version keeps its moves and its best score, for when its link is opened again.
+pub fn add_version(earlier: Str, design: Design) {
+  @shelf.change(it => it.add_version(earlier, key_for(design), design.name))
+}
+
+pub fn gives_way(earlier: Str, design: Design) -> Bool {
+  @shelf.value.gives_way(earlier, key_for(design), design.name)
+}
+
+pub fn lost_name(earlier: Str, design: Design) -> Text? {
+  @shelf.value.lost_name(earlier, key_for(design), design.name)
+}
