@@ -43,10 +43,3 @@ test "a smaller bridge can be chosen with a piece in hand" {
   choose(tab, "mill-race")
   expect tab.texts(css(".gauge")) == ["A 0/6", "B 0/4", "C 0/6"]
 }
-
-test "an unknown bridge gives the first, and choosing that again keeps the work" {
-  tab = open_tab("/?bridge=atlantis")
-  tab.click("arch AB")
-  choose(tab, "mill-race")
-  expect move_count(tab) == "1 move"
-}

@@ -1,36 +1,15 @@
 // Which screen is showing, and the address that leads back to it.
 import router
+import ./address
 import ./bridge { Bridge }
 import ./design { Design }
 import ./desk
 import ./hand
-import ./link { Reading }
 import ./listing
 import ./scoreboard
 import ./session
 
-pub type Screen = game | office | bad_link(reason: Text)
-
-pub var screen = opening_screen()
-
-fn opening_screen() -> Screen {
-  match linked() {
-    some(:refused(reason)) => :bad_link(reason)
-    none if router.query("office") is not none => :office
-    else => :game
-  }
-}
-
-// What the address says of a design. It's none unless the address is meant as a design's link.
-pub fn linked() -> Reading? {
-  has_design_fields = router.query("frames") is not none or router.query("stones") is not none
-  if router.query("plan") is none
-      and (router.query("bridge") is not none or not has_design_fields) {
-    return none
-  }
-
-  link.read(try router.url.cut('#').0.cut('?').1)
-}
+pub var screen = address.opening.screen
 
 task list_opening_bridge { listing.add(session.bridge) }
 

@@ -1,7 +1,7 @@
 // The bridge that's being played, and the moves made on it so far.
-import router
 import storage
 import extra/undo
+import ./address
 import ./attempts { Attempts, moves_to_keep, resume }
 import ./bridge { Bridge }
 import ./checker { verdict_for }
@@ -9,16 +9,14 @@ import ./collapse { collapse_of }
 import ./game { Game }
 import ./hand
 import ./layout { Layout }
-import ./levels { levels }
 import ./listing
 import ./scoreboard
-import ./screens
 import ./sound
 import ./works { Move }
 
 live attempts = storage.slot("attempts", Attempts {}, on.outside_change: follow_other_tab())
 
-pub var bridge = opening_bridge()
+pub var bridge = address.opening.bridge
 pub live verdict = verdict_for(@bridge)
 
 pub var game = saved_attempt().0
@@ -33,14 +31,6 @@ pub live works = @game.works
 pub live outcome = @game.outcome()
 pub live collapse = collapse_of(@works)
 pub live is_building = @outcome is :building
-
-// The address may name a bridge. Otherwise it's the first that hasn't been finished.
-fn opening_bridge() -> Bridge {
-  if screens.linked() is some(:design(design)) { return :drawn(listing.with_listed_name(design)) }
-  slug = router.query("bridge")
-  if levels.find_where(listed => listed.slug == slug) is some(index) { return :level(index) }
-  scoreboard.first_unfinished()
-}
 
 fn saved_attempt() -> (Game, undo.History<Game>) {
   resume(@bridge.start(), @attempts.value.moves_on(@bridge.key()))
