@@ -20,6 +20,13 @@ pub fn let_go() {
   @refusal = none
 }
 
+// The piece may not be there any more, or the game may be over.
+task let_go_after_outside_change {
+  restart on session.outside_changes
+
+  let_go()
+}
+
 // What was held or pointed at means nothing on another bridge.
 pub fn go_to(bridge: Bridge) {
   let_go()

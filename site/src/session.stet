@@ -7,7 +7,6 @@ import ./bridge { Bridge }
 import ./checker { verdict_for }
 import ./collapse { collapse_of }
 import ./game { Game }
-import ./hand
 import ./layout { Layout }
 import ./listing
 import ./scoreboard
@@ -21,6 +20,9 @@ pub live verdict = verdict_for(@bridge)
 
 pub var game = saved_attempt().0
 pub var history = saved_attempt().1
+
+// How many times another tab has changed the game.
+pub var outside_changes = 0
 
 // Removing a bridge forgets its moves, so a game with none on record has nothing to go back to.
 tested claim @attempts.value.moves.has(@bridge.key())
@@ -62,8 +64,8 @@ fn follow_other_tab() {
   // Every step leaves a record, even if it's of no moves, and only a removal takes that away.
   is_removed = not @attempts.value.moves.has(key) and (@history.can_undo() or @history.can_redo())
   if not is_removed and @attempts.value.moves_on(key) == moves_to_keep(@game) { return }
-  hand.let_go()
   (@game, @history) = saved_attempt()
+  @outside_changes += 1
 }
 
 pub fn open(chosen: Bridge) {

@@ -151,6 +151,15 @@ test "a piece that's held is let go when another tab brings the bridge down" {
   expect here.texts(css(".culprit .gauge")) == ["B 6/4"]
 }
 
+test "a refusal goes when another tab changes the game" {
+  (here, there) = (open_quietly("long-reach"), open_quietly("long-reach"))
+  make_moves(here, "yard>AB")
+  here.press_in("arch AB", "enter")
+  expect news(here) == "That frame has to stay until its keystone drops."
+  there.press("w")
+  expect news(here) == "A keystone is on its way down. Make another move, or wait."
+}
+
 test "neither a move nor another tab's save is lost, though this tab hadn't heard of that" {
   (slug, count) = each(("slow-mortar", "1 move"), ("thin-ankles", "2 moves"))
   tab = open_quietly("thin-ankles")
