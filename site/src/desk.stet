@@ -17,22 +17,19 @@ pub live draft = if link.read(@saved.value) is :design(design) { design } else {
 pub live finished = Works.finished(@draft.plan())
 pub live forces = forces_in(@finished)
 
-// The key of the bridge that the draft continues, which is empty if there's none.
-live continued = storage.slot("continues", "")
+// The key of the bridge that the draft continues. Only in storage is none written as "".
+live continued_slot = storage.slot("continues", "")
+live continued: Text? = if @continued_slot.value == "" { none } else { @continued_slot.value }
 
 // What the draft will be once the number that's being typed is entered. Pressing Play enters it,
 // and by then it's too late for a warning.
 var foreseen: Design? = none
 
 // The key of the listed bridge that Play would replace.
-pub live replaced: Text? = if listing.gives_way(@continued.value, @foreseen else @draft) {
-  @continued.value
-} else {
-  none
-}
+pub live replaced = listing.replaced_key(@continued, @foreseen else @draft)
 
 // The present name of another listed bridge, which Play would give the draft's.
-pub live renamed = listing.lost_name(@continued.value, @foreseen else @draft)
+pub live renamed = listing.lost_name(@continued, @foreseen else @draft)
 
 // Drafts are numbered as they're begun, so that Undo can tell an edit from a change of draft.
 data Version { design: Design, number: Int }
@@ -61,12 +58,23 @@ pub fn begin(design: Design) {
 // If this design is the draft already, its earlier edits go on counting as the same draft's.
 pub fn revise(design: Design) {
   if design == @draft { resume() } else { begin(design) }
-  continue_from(design)
+  continue_from(link.key_for(design))
 }
 
 pub fn resume() { save(@draft) }
 
-pub fn continue_from(design: Design) { @continued.set(link.key_for(design)) }
+// Lists the draft for Play. Only a bridge that the office has warned of can go or be renamed,
+// whatever another tab has saved since. So if a rename is news, this returns false instead.
+pub fn list_draft() -> Bool {
+  (warned_replaced, warned_renamed) = (copy @replaced, copy @renamed)
+  listing.read_again()
+  if @renamed is not none and @renamed != warned_renamed { return false }
+  listing.add_version(warned_replaced, @draft)
+  continue_from(link.key_for(@draft))
+  true
+}
+
+fn continue_from(key: Str?) { @continued_slot.set(key else "") }
 
 pub fn mark_read() { @unread = none }
 
@@ -114,7 +122,7 @@ pub fn replay() {
 fn version() -> Version { Version { design: @draft, number: @number } }
 
 fn restore(step: Version) {
-  if step.number != @number { @continued.set("") }
+  if step.number != @number { continue_from(none) }
   @number = step.number
   save(step.design)
 }

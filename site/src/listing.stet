@@ -35,14 +35,14 @@ pub fn add_if_missing(bridge: Bridge) {
 pub fn forget(key: Str) { @shelf.change(it => it.forget(key)) }
 
 // The earlier version keeps its moves and its best score, for when its link is opened again.
-pub fn add_version(earlier: Str, design: Design) {
+pub fn add_version(earlier: Str?, design: Design) {
   @shelf.change(it => it.add_version(earlier, key_for(design), design.name))
 }
 
-pub fn gives_way(earlier: Str, design: Design) -> Bool {
-  @shelf.value.gives_way(earlier, key_for(design), design.name)
+pub fn replaced_key(earlier: Str?, design: Design) -> Text? {
+  @shelf.value.replaced_key(earlier, key_for(design), design.name)
 }
 
-pub fn lost_name(earlier: Str, design: Design) -> Text? {
+pub fn lost_name(earlier: Str?, design: Design) -> Text? {
   @shelf.value.lost_name(earlier, key_for(design), design.name)
 }

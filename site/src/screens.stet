@@ -23,15 +23,7 @@ pub fn play(bridge: Bridge) {
 pub fn play_draft() {
   // If this press has entered a number that was refused, the office stays to say why.
   if desk.unread is not none { return desk.mark_read() }
-
-  // Only a bridge that the office has warned of can go or be renamed, whatever another tab has
-  // saved since. If a rename is news, the office stays to say so.
-  (replaced, renamed) = (copy desk.replaced, copy desk.renamed)
-  listing.read_again()
-  if desk.renamed is not none and desk.renamed != renamed { return }
-  listing.add_version(replaced else "", desk.draft)
-  desk.continue_from(desk.draft)
-  play(:drawn(desk.draft))
+  if desk.list_draft() { play(:drawn(desk.draft)) }
 }
 
 pub fn draw(design: Design) {

@@ -25,21 +25,23 @@ pub fn Shelf.forget(edit self, key: Str) {
   @names.retain((listed, _) => listed != key)
 }
 
-// Whether a bridge with this key and name would take the place of the one that it was drawn from.
-pub fn Shelf.gives_way(self, earlier: Str, key: Str, name: Str) -> Bool {
-  earlier != key and @names.get(earlier) == name
+// The key of the bridge that this one was drawn from, if this one would take its place.
+pub fn Shelf.replaced_key(self, earlier: Str?, key: Str, name: Str) -> Text? {
+  drawn_from = try earlier
+  if drawn_from != key and @names.get(drawn_from) == name { drawn_from } else { none }
 }
 
 // The name that a listed bridge would lose to this one, unless it's the one that was drawn from.
-pub fn Shelf.lost_name(self, earlier: Str, key: Str, name: Str) -> Text? {
+pub fn Shelf.lost_name(self, earlier: Str?, key: Str, name: Str) -> Text? {
   listed = try @names.get(key)
   if key != earlier and listed != name { listed } else { none }
 }
 
-// Lists a new version of the bridge that's under `earlier`. Here an empty name counts as a name.
-pub fn Shelf.add_version(edit self, earlier: Str, key: Str, name: Str) {
+// Lists a new version of the bridge that's under `earlier`, or a bridge that has no earlier one.
+// Here an empty name counts as a name.
+pub fn Shelf.add_version(edit self, earlier: Str?, key: Str, name: Str) {
   spec before = old @names
-  spec is_replaced = earlier != key and before.has(earlier) and before[earlier] == name
+  spec is_replaced = earlier is some(from) and from != key and before.get(from) == name
   claim @names.get(key) == name
   claim @names.keys()
     == if is_replaced and before.has(key) {
@@ -57,8 +59,13 @@ pub fn Shelf.add_version(edit self, earlier: Str, key: Str, name: Str) {
     other == key or (other == earlier and is_replaced) or @names.get(other) == before.get(other)
   }
 
-  // The office warns by `gives_way`, so it warns exactly when a bridge would leave.
-  claim old @gives_way(earlier, key, name) == (before.has(earlier) and not @names.has(earlier))
+  // The office warns by `replaced_key`, so it warns exactly when a bridge would leave.
+  claim old @replaced_key(earlier, key, name)
+    == if earlier is some(from) and before.has(from) and not @names.has(from) {
+      earlier
+    } else {
+      none
+    }
 
   // It warns by `lost_name` too, so it names any other bridge that's renamed, and only such a one.
   spec warned = old @lost_name(earlier, key, name)
@@ -71,10 +78,10 @@ pub fn Shelf.add_version(edit self, earlier: Str, key: Str, name: Str) {
   }
 
   // Tuning under one name never makes the list longer.
-  claim if before.get(earlier) == name { @names.size <= before.size }
+  claim if earlier is some(from) and before.get(from) == name { @names.size <= before.size }
 
-  if @gives_way(earlier, key, name) {
-    if @names.has(key) { @forget(earlier) } else { @rekey(earlier, key) }
+  if @replaced_key(earlier, key, name) is some(replaced) {
+    if @names.has(key) { @forget(replaced) } else { @rekey(replaced, key) }
   }
 
   @names[key] = name

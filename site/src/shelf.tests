@@ -133,6 +133,13 @@ test "a new version takes the place of one with its name, unless it has a place 
   expect entries(shelf) == expected
 }
 
+test "a bridge with no earlier one replaces nothing, whatever its name" {
+  name = each("Ford", "")
+  var shelf = Shelf { names: Map.of_pairs([("a", "Ford"), ("b", "")]) }
+  shelf.add_version(none, "x", name)
+  expect entries(shelf) == "a:Ford b: x:{name}"
+}
+
 type Slot = Int where 0 <= it <= 5
 
 test "no number of rounds under one name leaves the list longer than it began" (
