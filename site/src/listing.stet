@@ -13,11 +13,12 @@ pub live designs = @shelf.value.designs()
 // A tab that was asleep may have missed a change.
 pub fn read_again() { @shelf.read_again() }
 
-// A link with no name is for the bridge as it's listed.
+// A link's design under the name that the list will give it, so that its game and its tile agree.
 pub fn with_listed_name(design: Design) -> Design {
-  if design.name != "" { return design }
-  listed = @designs.first_where(it => it.essence() == design.essence()) else return design
-  edited(design, :rename(listed.name)) catch _ { panic("a listed name is too long") }
+  name = @shelf.value.name_for(key_for(design), design.name)
+
+  // Only a damaged entry has a name that's refused, and the list leaves that entry out too.
+  edited(design, :rename(name)) catch _ { design }
 }
 
 // Does nothing for one of the twelve.

@@ -7,14 +7,21 @@ import ./link
 pub data Shelf { names: Map<Text, Text> = Map() }
 pub Shelf is Json
 
-// An empty name is none given, so the bridge keeps the one that it had.
+// The name that a bridge goes by when it's opened. An empty name is none given, so a listed bridge
+// keeps its own.
+pub fn Shelf.name_for(self, key: Str, given: Str) -> Text {
+  if given == "" { @names.get(key) else "" } else { given }
+}
+
+// This asks `name_for` itself, since another tab may have named the bridge after its link or its
+// tile was read.
 pub fn Shelf.add(edit self, key: Str, name: Str) {
   claim @names.get(key) == if name == "" { (old @names).get(key) else "" } else { name }
   claim every other: Text { other == key or @names.get(other) == (old @names).get(other) }
   claim @names.keys()
     == if (old @names).has(key) { (old @names).keys() } else { (old @names).keys() + [key] }
 
-  if name != "" or not @names.has(key) { @names[key] = name }
+  @names[key] = @name_for(key, name)
 }
 
 pub fn Shelf.forget(edit self, key: Str) {
