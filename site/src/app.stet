@@ -13,6 +13,7 @@ import ./levels { levels }
 import ./listing
 import ./office { Office }
 import ./picker { Picker }
+import ./reasons { PressWatcher }
 import ./screens
 import ./session
 import ./share { Share }
@@ -39,13 +40,9 @@ fn designs_in_sight() -> List<Design> {
 view Page() {
   var listener = shortcuts.Listener()
 
-  <div
+  <PressWatcher
     class="game"
-    on.pointerdown={desk.mark_read()}
-    on.keydown={
-      if not event.repeat { desk.mark_read() }
-      if @listener.press(event, keyboard) is some(command) { perform(command) }
-    }
+    on.keydown={if @listener.press(event, keyboard) is some(command) { perform(command) }}
   >
     <header class="top">
       <h1>"Knock Out the Props"</h1>
@@ -65,7 +62,7 @@ view Page() {
     <OpenSheet/>
     <dialog.ConfirmDialog/>
     <Checker designs={designs_in_sight()}/>
-  </div>
+  </PressWatcher>
 }
 
 view GameScreen() {

@@ -1,11 +1,12 @@
 // The design that's being drawn, and the edits made to it so far.
 import storage
 import extra/undo
-import ./design { Design, Flaw }
+import ./design { Design }
 import ./edits { Edit, edited, new_design }
 import ./forces { forces_in }
 import ./link
 import ./listing
+import ./reasons
 import ./works { Works }
 
 // It's saved as its link, so it's held to the same limits when it's read.
@@ -38,13 +39,6 @@ var last_number = 0
 
 pub var history = undo.History<Version>.new()
 
-// Why the last press did less than it was asked to. It may have entered a number and made an edit.
-pub var refusals = List<Flaw>()
-
-// Pressing a button enters the number that's being typed. This is why that was refused, from then
-// until the button acts, by when nobody has had time to read it.
-pub var unread: Flaw? = none
-
 // A name is saved at each key, but is undone all at once.
 var is_naming = false
 
@@ -76,28 +70,21 @@ pub fn list_draft() -> Bool {
 
 fn continue_from(key: Str?) { @continued_slot.set(key else "") }
 
-pub fn mark_read() { @unread = none }
-
 pub fn enter_number(change: Edit) {
-  _ = edited(@draft, change) catch flaw {
-    (@refusals, @unread) = ([flaw], flaw)
-    return
-  }
-
-  apply(change)
+  next = edited(@draft, change) catch flaw { return reasons.refuse_number(flaw) }
+  step_to(next, is_rename: false)
 }
 
 pub fn apply(change: Edit) {
-  next = edited(@draft, change) catch flaw {
-    drop_read_refusals()
-    if not @refusals.has(flaw) { @refusals.push(flaw) }
-    return
-  }
+  next = edited(@draft, change) catch flaw { return reasons.refuse_edit(flaw) }
+  step_to(next, is_rename: change is :rename(_))
+}
 
+fn step_to(next: Design, is_rename: Bool) {
   if next == @draft { return }
-  if not (@is_naming and change is :rename(_)) { @history.record(version()) }
+  if not (@is_naming and is_rename) { @history.record(version()) }
   save(next)
-  @is_naming = change is :rename(_)
+  @is_naming = is_rename
 }
 
 // It's given none for text that isn't a number. That leaves the draft alone, as a refused edit
@@ -129,17 +116,13 @@ fn restore(step: Version) {
 
 fn save(design: Design) {
   @saved.set(link.write(design))
-  drop_read_refusals()
+  reasons.expire()
   (@is_naming, @foreseen) = (false, none)
-}
-
-fn drop_read_refusals() {
-  @refusals = if @unread.take() is some(flaw) { [flaw] } else { [] }
 }
 
 // Otherwise Undo here would erase what was drawn there.
 fn follow_other_tab() {
   @history.clear()
-  drop_read_refusals()
+  reasons.expire()
   (@is_naming, @foreseen) = (false, none)
 }

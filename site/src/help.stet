@@ -7,10 +7,12 @@ import ./layout { Layout }
 import ./levels { levels }
 import ./masonry { Masonry }
 import ./panel { Panel }
+import ./reasons { RepeatedReason }
 import ./works { Works }
 
 pub view Help(on.close) {
   <Panel title="How to play" on.close={on.close()}>
+    <RepeatedReason/>
     <div class="rules"><Sample/><Legend/><Rules/></div>
     <h3>"Keys"</h3>
     <shortcuts.Sheet class="keys" commands={keyboard}/>

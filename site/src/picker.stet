@@ -12,6 +12,7 @@ import ./levels { levels }
 import ./listing
 import ./panel { Panel }
 import ./rating { Rating }
+import ./reasons { RepeatedReason }
 import ./scoreboard
 import ./scores { stars }
 import ./screens
@@ -20,6 +21,7 @@ import ./words { verdict_label }
 
 pub view Picker(on.choose: Bridge, on.draw: Design, on.resume, on.close) {
   <Panel title="Bridges" on.close={on.close()}>
+    <RepeatedReason/>
     <div class="row office">
       <button on.click={on.draw(new_design())}>
         <Icon name={icons.drafting_compass}/>"New design"

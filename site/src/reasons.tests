@@ -1,4 +1,3 @@
-// What the office says when it refuses a number or an edit, and for how long.
 import test_tabs { BrowserTab, css }
 import ./player {
   copy_to_office, enter, expect_fields_clear_of_bar, listed, news, open_link, open_quietly, press,
@@ -19,9 +18,9 @@ const refused_numbers: List<(Text, Text, Text)> = [
 
 // Pointing fails if anything, such as a dialog, lies over the reason.
 fn expect_in_sight(tab: BrowserTab, reason: Str) {
-  shown = css(if tab.count(css("dialog")) > 0 { "dialog .danger" } else { ".news .danger" })
-  expect tab.has_text(shown, reason)
-  tab.point_at(shown, 4.0, 8.0)
+  place = css(if tab.count(css("dialog")) > 0 { "dialog .danger" } else { ".news .danger" })
+  expect tab.has_text(place, reason)
+  tab.point_at(place, 4.0, 8.0)
 }
 
 test "a refused edit gives its reason, puts its field back, and isn't a step to undo" {

@@ -6,6 +6,7 @@ import ./design { Design }
 import ./desk
 import ./hand
 import ./listing
+import ./reasons
 import ./scoreboard
 import ./session
 
@@ -21,8 +22,7 @@ pub fn play(bridge: Bridge) {
 }
 
 pub fn play_draft() {
-  // If this press has entered a number that was refused, the office stays to say why.
-  if desk.unread is not none { return desk.mark_read() }
+  if reasons.holds_back_play() { return }
   if desk.list_draft() { play(:drawn(desk.draft)) }
 }
 
@@ -36,7 +36,7 @@ pub fn revise(design: Design) {
   show_office()
 }
 
-// In the office there's nothing to do, and a reason that's showing has to stay.
+// If the office is open already, it isn't opened again.
 pub fn resume_draft() {
   if @screen is :office { return }
   desk.resume()

@@ -9,6 +9,7 @@ import ./hand
 import ./hints
 import ./preview
 import ./rating { Rating }
+import ./reasons
 import ./scores { stars }
 import ./screens
 import ./session
@@ -38,8 +39,8 @@ pub view OfficeBar() {
     </p>
     <div class="words">
       <p class="news" role="status" data-room={@assessment}>
-        if not desk.refusals.is_empty() {
-          <span class="danger">{words.refuse(desk.refusals)}</span>
+        if not reasons.shown.is_empty() {
+          <span class="danger">{words.refuse(reasons.shown)}</span>
         } else {
           <span>{@assessment}</span>
         }
