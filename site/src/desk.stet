@@ -10,10 +10,10 @@ import ./reasons
 import ./works { Works }
 
 // It's saved as its link, so it's held to the same limits when it's read.
-live saved = storage.slot("draft", "", on.outside_change: follow_other_tab())
+live draft_link = storage.slot("draft", "", on.outside_change: follow_other_tab())
 
-pub live has_draft = @saved.value != ""
-pub live draft = if link.read(@saved.value) is :design(design) { design } else { new_design() }
+pub live has_draft = @draft_link.value != ""
+pub live draft = if link.read(@draft_link.value) is :design(design) { design } else { new_design() }
 
 pub live finished = Works.finished(@draft.plan())
 pub live forces = forces_in(@finished)
@@ -32,21 +32,21 @@ pub live replaced = listing.replaced_key(@continued, @foreseen else @draft)
 // The present name of another listed bridge, which Play would give the draft's.
 pub live renamed = listing.lost_name(@continued, @foreseen else @draft)
 
-// Drafts are numbered as they're begun, so that Undo can tell an edit from a change of draft.
-data Version { design: Design, number: Int }
-var number = 0
-var last_number = 0
+// Each draft gets an id as it's begun, so that Undo can tell an edit from a change of draft.
+data Snapshot { design: Design, draft_id: Int }
+var draft_id = 0
+var drafts_begun = 0
 
-pub var history = undo.History<Version>.new()
+pub var history = undo.History<Snapshot>.new()
 
 // A name is saved at each key, but is undone all at once.
 var is_naming = false
 
 // Taking another design is a step like any other, so Undo brings the old draft back.
 pub fn begin(design: Design) {
-  if @has_draft and design != @draft { @history.record(version()) }
-  @last_number += 1
-  restore(Version { design, number: @last_number })
+  if @has_draft and design != @draft { @history.record(snapshot()) }
+  @drafts_begun += 1
+  restore(Snapshot { design, draft_id: @drafts_begun })
 }
 
 // If this design is the draft already, its earlier edits go on counting as the same draft's.
@@ -55,6 +55,8 @@ pub fn revise(design: Design) {
   continue_from(link.key_for(design))
 }
 
+// Opens the draft as this tab has it. That's saved, since storage may hold no draft yet, or one
+// that can't be read, or one that this tab hasn't heard of.
 pub fn resume() { save(@draft) }
 
 // Lists the draft for Play. Only a bridge that the office has warned of can go or be renamed,
@@ -82,7 +84,7 @@ pub fn apply(change: Edit) {
 
 fn step_to(next: Design, is_rename: Bool) {
   if next == @draft { return }
-  if not (@is_naming and is_rename) { @history.record(version()) }
+  if not (@is_naming and is_rename) { @history.record(snapshot()) }
   save(next)
   @is_naming = is_rename
 }
@@ -95,34 +97,38 @@ pub fn foresee(change: Edit?) {
 }
 
 pub fn take_back() {
-  var step = version()
+  var step = snapshot()
   @history.undo(edit step)
   restore(step)
 }
 
 pub fn replay() {
-  var step = version()
+  var step = snapshot()
   @history.redo(edit step)
   restore(step)
 }
 
-fn version() -> Version { Version { design: @draft, number: @number } }
+fn snapshot() -> Snapshot { Snapshot { design: @draft, draft_id: @draft_id } }
 
-fn restore(step: Version) {
-  if step.number != @number { continue_from(none) }
-  @number = step.number
+fn restore(step: Snapshot) {
+  if step.draft_id != @draft_id { continue_from(none) }
+  @draft_id = step.draft_id
   save(step.design)
 }
 
 fn save(design: Design) {
-  @saved.set(link.write(design))
-  reasons.expire()
-  (@is_naming, @foreseen) = (false, none)
+  @draft_link.set(link.write(design))
+  end_entry()
 }
 
 // Otherwise Undo here would erase what was drawn there.
 fn follow_other_tab() {
   @history.clear()
-  reasons.expire()
+  end_entry()
+}
+
+// What was being typed, and what was refused, belong to the draft as it was.
+fn end_entry() {
   (@is_naming, @foreseen) = (false, none)
+  reasons.expire()
 }
