@@ -24,17 +24,13 @@ pub view Controls() {
   <div><AddButton label="Add a tier" on.press={desk.apply(:add_tier)}>"Add a tier"</AddButton></div>
 }
 
-// The label listens too, since the field's own handler would put its text back at each key, and
-// isn't told of a number that's too long for an Int.
+// The label does the listening, since a handler on the field would put its text back at each key.
+// The field's own has only to name `value`. Stet then puts a refused number back, and gives its
+// notice for text that isn't an Int.
 view NumberField(caption: Str, label: Str, number: Int, edit_for: fn(Int) -> Edit) {
-  var typed = ""
-
   <label
-    on.input={
-      @typed = browser.event_of(event.handle)?.target?.as<HTMLInputElement>()?.value else ""
-      desk.foresee(@typed.to_int().map(it => edit_for(it)))
-    }
-    on.change={if is_too_long(@typed) { desk.enter_number(edit_for(Int.max_value())) }}
+    on.input={desk.foresee(typed_number(event).map(it => edit_for(it)))}
+    on.change={if typed_number(event) is some(typed) { desk.enter_number(edit_for(typed)) }}
   >
     {caption}
     <input
@@ -42,14 +38,21 @@ view NumberField(caption: Str, label: Str, number: Int, edit_for: fn(Int) -> Edi
       inputmode="numeric"
       aria-label={label}
       value={number}
-      on.change={desk.enter_number(edit_for(value))}
+      on.change={_ = value}
     />
   </label>
 }
 
-fn is_too_long(typed: Str) -> Bool {
-  digits = typed.strip_prefix("-") else typed
-  digits != "" and digits.bytes.all(byte => byte.is_digit()) and typed.to_int() is none
+// It's none unless the field's text is written as a whole number.
+fn typed_number(event: TextEvent) -> Int? {
+  text = try browser.event_of(event.handle)?.target?.as<HTMLInputElement>()?.value
+  if text.to_int() is some(number) { return number }
+  digits = text.strip_prefix("-") else text
+  if digits == "" or not digits.bytes.all(byte => byte.is_digit()) { return none }
+
+  // It's too long for an Int, so it's beyond every limit. The largest Int is too, and so an edit
+  // refuses that for the same reason.
+  Int.max_value()
 }
 
 view Pieces() {
