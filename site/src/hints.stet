@@ -1,14 +1,11 @@
 // Finds the next move of a shortest way to finish, from wherever the player has got to.
 import ./session
-import ./solver { Answer, Search }
+import ./solver { Answer, Search, effort_between_pauses }
 import ./works { Move, Piece, Place, Works }
 
 pub type Hint = thinking | make(move: Move, moves_left: Int) | hopeless | too_large
 
 data Question { works: Works, hint: Hint }
-
-// This many leads take a few milliseconds to follow.
-pub const effort_between_pauses = 60
 
 var asked: Question? = none
 

@@ -11,6 +11,9 @@ part proofs/solver
 // makes another position here, so it's twice the 20,000 that a design is always checked up to.
 const most_positions = 40_000
 
+// This many leads take a few milliseconds to follow.
+pub const effort_between_pauses = 60
+
 pub type Answer = solved(List<Move>) | hopeless | too_large
 
 // `came_by` has the index of the step before this one, and the move from there.
