@@ -18,7 +18,7 @@ import ./screens
 import ./session
 import ./share { Share }
 import ./sound
-import ./status { StatusBar }
+import ./status { GameBar }
 
 table Sheet | label: Str {
   bridges   | "Bridges"
@@ -79,7 +79,7 @@ view GameScreen() {
     }
     <Board key={session.bridge.key()}/>
   </main>
-  <StatusBar/>
+  <GameBar/>
 }
 
 view BadLink(reason: Str) {

@@ -19,7 +19,7 @@ pub view Controls() {
   </label>
   <Pieces/>
   for index, tier in desk.draft.tiers key index {
-    <TierFields index={index} tier={tier} on.revise={desk.apply(:change_tier(index, value))}/>
+    <TierFields index={index} tier={tier} on.change_tier={desk.apply(:change_tier(index, value))}/>
   }
   <div><AddButton label="Add a tier" on.press={desk.apply(:add_tier)}>"Add a tier"</AddButton></div>
 }
@@ -87,7 +87,7 @@ view Pieces() {
 }
 
 // Each line has a pier, and then the bay to its right.
-view TierFields(index: Size, tier: Tier, on.revise: TierEdit) {
+view TierFields(index: Size, tier: Tier, on.change_tier: TierEdit) {
   live letters = desk.finished.plan.parts
     .filter(part => part.tier == index and part.is_pier())
     .map(part => part.name)
@@ -117,12 +117,17 @@ view TierFields(index: Size, tier: Tier, on.revise: TierEdit) {
           edit_for={typed => :change_tier(index, :set_pier(i, typed))}
         />
         if tier.bays.get(i) is some(bay) and @letters.get(i + 1) is some(next) {
-          <BayFields index={i} bay={bay} name="{letter}{next}" on.revise={on.revise(value)}/>
+          <BayFields
+            index={i}
+            bay={bay}
+            name="{letter}{next}"
+            on.change_tier={on.change_tier(value)}
+          />
         }
       </div>
     }
     <div class="line">
-      <AddButton label="Add a bay to tier {index + 1}" on.press={on.revise(:add_bay)}>
+      <AddButton label="Add a bay to tier {index + 1}" on.press={on.change_tier(:add_bay)}>
         "Add a bay"
       </AddButton>
       <button class="ghost small" on.click={desk.apply(:remove_tier(index))}>
@@ -132,13 +137,13 @@ view TierFields(index: Size, tier: Tier, on.revise: TierEdit) {
   </fieldset>
 }
 
-view BayFields(index: Size, bay: Bay, name: Str, on.revise: TierEdit) {
+view BayFields(index: Size, bay: Bay, name: Str, on.change_tier: TierEdit) {
   <label class="shape">
     "Arch {name}"
     <select
       aria-label="Shape of arch {name}"
       value={bay.shape}
-      on.change={on.revise(:set_shape(index, value))}
+      on.change={on.change_tier(:set_shape(index, value))}
     >
       for shape in Shape.all { <option value={shape.name}>{shape.name}</option> }
     </select>
@@ -148,12 +153,12 @@ view BayFields(index: Size, bay: Bay, name: Str, on.revise: TierEdit) {
     <select
       aria-label="Span of arch {name}"
       value={Int(bay.span)}
-      on.change={on.revise(:set_span(index, value))}
+      on.change={on.change_tier(:set_span(index, value))}
     >
       for span in 1..=3 { <option value="{span}">"{span}"</option> }
     </select>
   </label>
-  <RemoveButton label="Remove arch {name}" on.press={on.revise(:remove_bay(index))}/>
+  <RemoveButton label="Remove arch {name}" on.press={on.change_tier(:remove_bay(index))}/>
 }
 
 view AddButton(label: Str, on.press, children: view()) {

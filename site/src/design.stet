@@ -1,5 +1,5 @@
 // A bridge of the player's own, and the limits that it has to keep within.
-import ./drafting { Tier, draft }
+import ./drafting { Tier, plan_for }
 import ./plan { Plan, Weight }
 import ./works { Works }
 
@@ -32,7 +32,7 @@ spec fn is_within_limits(tiers: [Tier], frames: Int, stones: [Weight], name: Str
     and (every tier in tiers { is_fair_tier(tier) })
     and tiers.sum(tier => tier.bays.size) <= 12
     and tiers[0].first_column == 0
-    and draft(tiers) is not none
+    and plan_for(tiers) is not none
     and 1 <= frames <= 2
     and stones.size <= 2
     and (every stone in stones { 1 <= stone <= 12 })
@@ -68,7 +68,7 @@ pub fn Design.new(tiers: [Tier], frames: Size, stones: [Weight] = [], name: Str 
     }
   }
 
-  if draft(tiers) is none { fail Flaw.overhang }
+  if plan_for(tiers) is none { fail Flaw.overhang }
   if frames is not 1..=2 { fail Flaw.frame_count }
   if stones.size > 2 { fail Flaw.stone_count }
   if stones.any(weight => weight is not 1..=12) { fail Flaw.stone_weight }
@@ -86,7 +86,7 @@ pub fn Design.essence(self) -> Design {
 }
 
 pub fn Design.plan(self) -> Plan {
-  draft(@tiers) else panic("a design's tiers don't fit together")
+  plan_for(@tiers) else panic("a design's tiers don't fit together")
 }
 
 // A move names a stone by its index, so their order mustn't depend on how they were listed.

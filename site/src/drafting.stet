@@ -15,7 +15,7 @@ pub fn round(span: u8) -> Bay { Bay { shape: :round, span } }
 pub fn flat(span: u8) -> Bay { Bay { shape: :flat, span } }
 
 // Returns none unless every upper bay lies within one bay of the tier below.
-pub fn draft(tiers: [Tier]) -> Plan? {
+pub fn plan_for(tiers: [Tier]) -> Plan? {
   var parts = List<Part>()
   for index, tier in tiers {
     first_pier = parts.size

@@ -9,7 +9,7 @@ fn describe(plan: Plan) -> List<Text> {
 
 test "an upper pier stands on the pier below it, or else on an arch" {
   upper = Tier { first_column: 1, piers: [2, 6], bays: [pointed(1)] }
-  plan = draft([two_wide, upper]) else panic("the plan was refused")
+  plan = plan_for([two_wide, upper]) else panic("the plan was refused")
   expect describe(plan) == [
     "pier A weighs 10 on the ground",
     "pier B weighs 4 on the ground",
@@ -24,7 +24,7 @@ test "an upper pier stands on the pier below it, or else on an arch" {
 
 test "a bay can't straddle two arches or hang off the end" {
   upper = Tier { first_column: each(1, 3, 5), piers: [2, 2], bays: [round(2)] }
-  expect draft([two_wide, upper]) is none
+  expect plan_for([two_wide, upper]) is none
 }
 
 test "a part can't stand on itself" {
@@ -35,7 +35,7 @@ test "a part can't stand on itself" {
 // The parts are A, B, C, AB and BC, and then D on AB, E on B, and DE.
 test "an arch has to join two piers that stand on its own floor" {
   upper = Tier { first_column: 1, piers: [2, 6], bays: [pointed(1)] }
-  var parts = (draft([two_wide, upper]) else panic("the plan was refused")).parts
+  var parts = (plan_for([two_wide, upper]) else panic("the plan was refused")).parts
   expect Plan.checked(parts) is not none
   match each(0..5) {
     0 => parts[7].arch = Arch { shape: :round, left: 3, right: 6 }

@@ -1,6 +1,6 @@
 // The bridges to build, roughly from the easiest to the hardest.
 import ./design { Design }
-import ./drafting { Tier, draft, flat, pointed, round }
+import ./drafting { Tier, flat, plan_for, pointed, round }
 import ./plan { Weight }
 import ./works { Works }
 
@@ -17,7 +17,7 @@ pub data Level {
 }
 
 pub fn Level.start(self) -> Works {
-  Works(draft(@tiers) else panic("a level's tiers don't fit together"), @frames, @stones)
+  Works(plan_for(@tiers) else panic("a level's tiers don't fit together"), @frames, @stones)
 }
 
 pub fn Level.design(self) -> Design {

@@ -1,8 +1,8 @@
-import ./drafting { Tier, draft, round }
+import ./drafting { Tier, plan_for, round }
 
 // The parts are A, B, AB, C, D and CD, and pier D stands on the crown of arch AB.
 fn loads_with(lower: Stage, upper: Stage, weights: [Int]) -> List<Int> {
-  plan = draft([
+  plan = plan_for([
     Tier { piers: [10, 20], bays: [round(2)] },
     Tier { piers: [2, 3], bays: [round(1)] },
   ]) else panic("the plan was refused")

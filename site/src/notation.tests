@@ -1,14 +1,14 @@
 // A short way for tests to write moves. "yard>AB" carries a frame from the yard to bay AB, "4>C"
 // carries the stone that weighs 4 to pier C, and "wait" waits.
 import ./design { Design }
-import ./drafting { Tier, draft }
+import ./drafting { Tier, plan_for }
 import ./levels { levels }
 import ./link
 import ./plan { Weight }
 import ./works { Move, Place, Works }
 
 pub fn works_for(tiers: [Tier], frames: Size = 1, stones: [Weight] = []) -> Works {
-  Works(draft(tiers) else panic("the plan was refused"), frames, stones)
+  Works(plan_for(tiers) else panic("the plan was refused"), frames, stones)
 }
 
 pub fn bridge(slug: Str) -> Works {

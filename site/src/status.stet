@@ -1,4 +1,5 @@
-// The bar under the picture, which says how things stand and has the buttons.
+// The bars at the foot of the game and of the office. Each says how things stand, and has the
+// buttons.
 import icons { Icon }
 import ./bridge { Bridge }
 import ./checker { verdict_for }
@@ -15,7 +16,7 @@ import ./screens
 import ./session
 import ./words
 
-pub view StatusBar() {
+pub view GameBar() {
   <footer>
     <p class="count">
       <strong>{session.game.moves.size.with_noun("move", "moves")}</strong>

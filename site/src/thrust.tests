@@ -1,10 +1,10 @@
-import ./drafting { Tier, draft, flat, round }
+import ./drafting { Tier, flat, plan_for, round }
 
 expect [thrust(:pointed, 12), thrust(:round, 12), thrust(:flat, 12)] == [3, 6, 9]
 expect [thrust(:pointed, 13), thrust(:round, 13), thrust(:flat, 13)] == [4, 7, 10]
 
 test "freeing the next arch balances a pier, and hands the thrust on" {
-  plan = draft([Tier { piers: [2, 2, 2], bays: [round(1), flat(1)] }]) else panic("no plan")
+  plan = plan_for([Tier { piers: [2, 2, 2], bays: [round(1), flat(1)] }]) else panic("no plan")
   var stages: List<Stage> = [:standing, :standing, :standing, :standing, :framed(0)]
   expect spread_thrust(plan, stages, [8, 8, 2, 12, 12]) == [-6, 6, 0, 0, 0]
   stages[4] = :standing
@@ -12,7 +12,7 @@ test "freeing the next arch balances a pier, and hands the thrust on" {
 }
 
 test "an upper pier's push travels down a pier, or through the arch that it stands on" {
-  plan = draft([
+  plan = plan_for([
     Tier { piers: [10, 20], bays: [round(2)] },
     Tier { piers: [2, 3], bays: [round(1)] },
   ]) else panic("no plan")
